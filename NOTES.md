@@ -1,0 +1,21 @@
+# Notes
+
+## Open questions about the spec
+
+- **How noisy is a total?** Totals alone don't say. A count is taken to be of independent events.
+  A total that's larger than the window's requests, such as a latency sum, is taken to vary from
+  request to request by as much as its mean. Real latency can vary more, and the interval is then
+  too narrow, so an export may add a sum of squares. Should that be required?
+- **Which metrics does an empty window affect?** An empty baseline gives no data to the metrics that
+  name it. An empty canary gives no data to every metric, so that an idle canary is never widened.
+- **A basis point of what?** It's 0.0001 of the formula's value, whatever the formula's unit is.
+- **Which confidence?** The spec names none. It's 95%, two-sided, for each metric by itself.
+
+## Rules that must always hold
+
+1. My release passes only when I gave at least one metric, and every metric passes.
+2. A metric passes exactly when both of its rounded bounds lie within its tolerance band.
+3. Rounding never helps a metric: each bound moves outward, to the nearest whole basis point.
+4. A window with zero requests gives its metrics no data, never a pass.
+5. If I name a counter that the export lacks, I'm told which, and nothing is computed.
+6. Thin evidence gives a wide interval: no errors in ten requests doesn't show a low error rate.
