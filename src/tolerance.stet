@@ -1,0 +1,73 @@
+// Whole basis points, outward rounding, and the rule for when an interval is inside its band.
+import big { Integer }
+import ./fraction { Fraction }
+
+const points_per_unit = 10_000
+const decimal_places = 4
+
+// A basis point is 0.0001 of a formula's value.
+pub data BasisPoints { count: Integer }
+
+// Both ends are included. This is an interval after rounding, or a metric's tolerance band.
+pub data Span { low: BasisPoints, high: BasisPoints }
+
+// Whether `points` basis points are no more than `number`.
+pub spec fn is_at_most(points: Int, number: Fraction) -> Bool {
+  points * number.denominator.value() <= 10_000 * number.numerator.value()
+}
+
+// Whether `points` basis points are no less than `number`.
+pub spec fn is_at_least(points: Int, number: Fraction) -> Bool {
+  points * number.denominator.value() >= 10_000 * number.numerator.value()
+}
+
+pub fn BasisPoints.rounded(number: Fraction, rounding: Round) -> BasisPoints {
+  count = number.numerator.mul_int(points_per_unit).div_rounded(number.denominator, rounding)
+    else panic("a fraction's denominator is above zero")
+  BasisPoints { count }
+}
+
+// Returns none unless the number is a whole count of basis points.
+pub fn BasisPoints.exactly(number: Fraction) -> BasisPoints? {
+  span = round_outward(number, number)
+  if span.low == span.high { span.low } else { none }
+}
+
+pub fn BasisPoints.is_above(self, other: BasisPoints) -> Bool { @count.compare(other.count) > 0 }
+
+// Writes the value in the formula's own unit, so that 25 basis points are 0.0025.
+pub fn BasisPoints.decimal(self) -> Text {
+  digits = @count.magnitude.decimal().pad_start(decimal_places + 1, '0')
+  point = digits.size - decimal_places
+  sign = if @count.negative { "-" } else { "" }
+  "{sign}{digits[..point]}.{digits[point..]}"
+}
+
+pub fn round_outward(low: Fraction, high: Fraction) -> Span {
+  // Neither bound moves inward.
+  claim is_at_most(result.low.count.value(), low)
+  claim is_at_least(result.high.count.value(), high)
+
+  // Neither moves further than it has to.
+  claim not is_at_most(result.low.count.value() + 1, low)
+  claim not is_at_least(result.high.count.value() - 1, high)
+
+  Span { low: BasisPoints.rounded(low, :floor), high: BasisPoints.rounded(high, :ceiling) }
+}
+
+pub spec fn lies_within(bound: BasisPoints, band: Span) -> Bool {
+  band.low.count.value() <= bound.count.value() <= band.high.count.value()
+}
+
+pub fn Span.contains(self, bounds: Span) -> Bool {
+  claim result == (lies_within(bounds.low, self) and lies_within(bounds.high, self))
+
+  [bounds.low, bounds.high].all(bound => not @low.is_above(bound) and not bound.is_above(@high))
+}
+
+// Rounding never lets an interval that sticks out of its band pass, however little it sticks out.
+pub proof fn rounding_never_helps(low: Fraction, high: Fraction, band: Span) {
+  claim if band.contains(round_outward(low, high)) {
+    is_at_most(band.low.count.value(), low) and is_at_least(band.high.count.value(), high)
+  }
+}
