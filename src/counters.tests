@@ -1,0 +1,38 @@
+const start = "counter,canary,baseline\nrequests,10,20\n"
+
+fn total(export: Export, window: Window, name: Str) -> Total? {
+  export.totals.get(Counter { window, name })
+}
+
+test "columns are found by name, and spaces, quotes and CR LF are allowed" {
+  export = parse("baseline, counter, canary\r\n2e3, requests, 100\r\n\r\n0.5,\"latency_sum\",7\r\n")
+  expect export.requests(:canary) == 100.0 and export.requests(:baseline) == 2000.0
+  expect total(export, :canary, "latency_sum") == 7.0
+  expect total(export, :baseline, "latency_sum") == 0.5
+}
+
+test "an empty cell is a missing counter, and not a zero" {
+  export = parse("{start}retries,0,\n")
+  expect total(export, :canary, "retries") == 0.0
+  expect total(export, :baseline, "retries") is none
+}
+
+fn refusal(text: Str) -> Text {
+  _ = parse(text) catch problem { return problem.in_file("in") }
+  "accepted"
+}
+
+test "a total has to be a finite number of 0 or more" {
+  expect refusal("{start}errors,1,{each("-1", "NaN", "inf", "1e999", "many")}\n")
+    == "in:3: baseline.errors isn't a number of 0 or more"
+}
+
+test "a malformed export is refused" {
+  expect refusal(each("", "name,canary,baseline\n"))
+    == "in:1: expected the columns counter, canary and baseline"
+  expect refusal("{start}requests,,\n") == "in:3: requests is listed twice"
+  expect refusal("{start},1,2\n") == "in:3: the counter has no name"
+  expect refusal("{start}errors,1\n").starts_with("in:3: ")
+  expect refusal("counter,canary,baseline\nrequests,5,\n")
+    == "in: the baseline has no total for requests"
+}
