@@ -1,0 +1,36 @@
+import ./fixtures { exact }
+
+// Reads postfix words. The variables are x and y.
+pub fn postfix(words: Str) -> Expression {
+  steps = words.words().map(word => step_for(word))
+  Expression { steps }
+}
+
+fn step_for(word: Str) -> Step<Size> {
+  match word {
+    "x" => :variable(0)
+    "y" => :variable(1)
+    "+" => :apply(:add)
+    "-" => :apply(:subtract)
+    "*" => :apply(:multiply)
+    "/" => :apply(:divide)
+    else => :constant(Constant.of(exact(word)) else panic("a test's constant is small"))
+  }
+}
+
+test "the value, and the gradient, of (3x - y) / (y + 2)" {
+  expression = postfix("3 x * y - y 2 + /")
+  expect expression.value([4.0, 2.0]) == 2.5
+  expect expression.exact_value([exact("4"), exact("2")])?.to_float() == 2.5
+  expect expression.gradient([4.0, 2.0]) == [0.75, -0.875]
+}
+
+test "dividing by zero has no exact value, even where floats would hide it" {
+  expect postfix("1 1 x / /").exact_value([exact("0")]) is none
+  expect postfix("1 0.1 0.2 + 0.3 - /").exact_value([]) is none
+}
+
+test "divisors are listed from the inside out" {
+  expect divisors(postfix("x 2 / 1 x y / + /").steps)
+    == ["2", "y", "1 x y / +"].map(words => postfix(words).steps)
+}
