@@ -1,4 +1,5 @@
 // Arithmetic over numbered variables: its exact value, its approximate value and its gradient.
+import big { Integer }
 import extra/dual { Dual }
 import ./fraction { Fraction }
 
@@ -10,6 +11,10 @@ pub data Constant { exact: Fraction, nearest: F64 }
 pub fn Constant.of(take exact: Fraction) -> Constant? {
   nearest = try exact.to_float()
   Constant { exact, nearest }
+}
+
+pub fn Constant.zero() -> Constant {
+  Constant { exact: Fraction.whole(Integer.from_int(0)), nearest: 0.0 }
 }
 
 // Steps are in postfix order, so a long sum needs no recursion, and every operand is a slice.
