@@ -1,0 +1,46 @@
+// The statistical model: how far chance alone could have moved a total.
+import ./counters { Total }
+
+// In percent. The lower limit refuses 0.95, which would otherwise give a very narrow interval.
+pub type Confidence = F64 where 50.0 <= it < 100.0, "must be a percentage from 50 to below 100"
+
+// A number that was observed, and how far below and above it the truth could be.
+pub data Uncertain { observed: F64, down: F64, up: F64 }
+
+// Returns z such that a normal variable is within z standard deviations with this confidence.
+pub fn z_score(confidence: Confidence) -> F64 {
+  outside = (100.0 - confidence) / 100.0
+  var low = 0.0, high = 10.0
+  for _ in 0..64 {
+    middle = (low + high) / 2.0
+    if (middle / F64(2).sqrt()).erfc() > outside { low = middle } else { high = middle }
+  }
+
+  high
+}
+
+// The score interval for a Poisson count. Unlike count ± z √count, it leaves room above a count of
+// zero, and never reaches below zero.
+fn count_of_events(count: F64, z: F64) -> Uncertain {
+  up = z * z / 2.0 + z * (count + z * z / 4.0).sqrt()
+  Uncertain { observed: count, down: up * (count / (count + up)), up }
+}
+
+// The factor by which a window's traffic could differ. It moves all of the window's totals
+// together, so it cancels in a figure per request.
+pub fn traffic(requests: Total, z: F64) -> Uncertain {
+  require requests > 0.0
+
+  count = count_of_events(requests, z)
+  Uncertain { observed: 1.0, down: count.down / requests, up: count.up / requests }
+}
+
+// How a total could differ if the traffic were the same.
+pub fn at_same_traffic(total: Total, requests: Total, z: F64) -> Uncertain {
+  require requests > 0.0
+
+  // A million microseconds from ten requests are ten pieces of evidence, and not a million.
+  event_size = max(1.0, total / requests)
+  count = count_of_events(total / event_size, z)
+  Uncertain { observed: total, down: count.down * event_size, up: count.up * event_size }
+}

@@ -1,0 +1,29 @@
+fn z_to_four_places(confidence: Confidence) -> Text { z_score(confidence).to_fixed(4) }
+
+test z_to_four_places {
+  50.0    => "0.6745"
+  95.0    => "1.9600"
+  99.0    => "2.5758"
+  99.9999 => "4.8916"
+}
+
+fn limits(number: Uncertain) -> Text {
+  "{(number.observed - number.down).to_fixed(3)} {(number.observed + number.up).to_fixed(3)}"
+}
+
+test "a count's limits are the means from which it's z standard deviations away" {
+  expect limits(at_same_traffic(0.0, 1000.0, 2.0)) == "0.000 4.000"
+  expect limits(at_same_traffic(3.0, 1000.0, 2.0)) == "1.000 9.000"
+  expect limits(at_same_traffic(99.0, 1000.0, 2.0)) == "81.000 121.000"
+  expect limits(traffic(99.0, 2.0)) == "0.818 1.222"
+}
+
+test "a sum's limits depend on its requests, and not on its unit" {
+  expect limits(at_same_traffic(990.0, 99.0, 2.0)) == "810.000 1210.000"
+  expect limits(at_same_traffic(990_000.0, 99.0, 2.0)) == "810000.000 1210000.000"
+}
+
+test "a total could always be higher, and never negative" (total: u32, more_requests: u32) {
+  number = at_same_traffic(F64(total), F64(more_requests) + 1.0, z_score(each(50.0, 95.0, 99.999)))
+  expect number.up > 0.0 and 0.0 <= number.down <= number.observed
+}
