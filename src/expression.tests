@@ -1,22 +1,4 @@
-import ./fixtures { exact }
-
-// Reads postfix words. The variables are x and y.
-pub fn postfix(words: Str) -> Expression {
-  steps = words.words().map(word => step_for(word))
-  Expression { steps }
-}
-
-fn step_for(word: Str) -> Step<Size> {
-  match word {
-    "x" => :variable(0)
-    "y" => :variable(1)
-    "+" => :apply(:add)
-    "-" => :apply(:subtract)
-    "*" => :apply(:multiply)
-    "/" => :apply(:divide)
-    else => :constant(Constant.of(exact(word)) else panic("a test's constant is small"))
-  }
-}
+import ./fixtures { exact, postfix }
 
 test "the value, and the gradient, of (3x - y) / (y + 2)" {
   expression = postfix("3 x * y - y 2 + /")

@@ -1,7 +1,26 @@
 // Helpers that the tests of several modules share.
+import ./expression { Constant, Expression, Step }
 import ./fraction { Fraction }
 
 pub fn exact(text: Str) -> Fraction {
   if text.strip_prefix("-") is some(digits) { return exact(digits).negated() }
   Fraction.read(text) else panic("a test's number is a decimal")
+}
+
+// Reads postfix words. The variables are x and y.
+pub fn postfix(words: Str) -> Expression {
+  steps = words.words().map(word => step_for(word))
+  Expression { steps }
+}
+
+fn step_for(word: Str) -> Step<Size> {
+  match word {
+    "x" => :variable(0)
+    "y" => :variable(1)
+    "+" => :apply(:add)
+    "-" => :apply(:subtract)
+    "*" => :apply(:multiply)
+    "/" => :apply(:divide)
+    else => :constant(Constant.of(exact(word)) else panic("a test's constant is small"))
+  }
 }

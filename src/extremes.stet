@@ -1,0 +1,125 @@
+// Searches for the points at which an expression is lowest and highest.
+//
+// The plausible points form an ellipsoid around the observed one. A variable that moves alone can
+// go as far as its own limit, and several share that distance in a sum of squares. For a linear
+// expression, one step along the gradient reaches the extreme, which is ordinary propagation of
+// errors. That's too narrow for a ratio of small counts, so the search goes on climbing from there.
+import random
+import ./expression { Expression }
+import ./sampling { Uncertain }
+
+// The expression or its gradient was too large for a float at a plausible point.
+pub type Overflow {}
+
+const scattered_starts = 8
+const max_climbing_steps = 5000
+const max_step_halvings = 20
+
+// A climb ends when a step adds less than this share of all that the climb has gained.
+const negligible_gain = 1e-9
+
+table Goal | sign: F64 {
+  lowest   | -1.0
+  highest  | 1.0
+}
+
+// Returns plausible points, among which are the lowest and the highest that were found.
+pub fn candidates(expression: Expression, variables: [Uncertain]) -> List<List<F64>> {
+  observed = variables.map(variable => variable.observed)
+  other_starts = fixed_directions(variables.size).map(direction => edge(variables, direction))
+
+  var found = List<List<F64>>()
+  for goal in Goal.all {
+    climber = Climber { expression, variables, goal }
+    linear_extreme = climber.steepest_edge(observed)
+    var best = climber.climb(linear_extreme)
+    for start in other_starts {
+      summit = climber.climb(start)
+      if summit.height > best.height { best = summit }
+    }
+
+    // Floats can lose a small term beside a large one, and then misjudge which summit is best.
+    found.append([linear_extreme, best.point])
+  }
+
+  found
+}
+
+// The gradient is zero for a square of equal counts, or a product of counts that are zero, and it
+// can lead to the lesser of two summits. So climbs start in these directions too.
+fn fixed_directions(size: Size) -> List<List<F64>> {
+  var directions: List<List<F64>> = [List.filled(size, 1.0)]
+  var rng = random.new(0)  // The same input has to give the same interval.
+  for _ in 0..scattered_starts {
+    direction = List.filled_by(size, _ => rng.normal())
+    directions.append([direction, direction.map(part => -part)])
+  }
+
+  directions
+}
+
+fn reach(variable: Uncertain, direction: F64) -> F64 {
+  if direction > 0.0 { variable.up } else { variable.down }
+}
+
+// Returns the furthest plausible point in a direction, which is in units of each variable's reach.
+fn edge(variables: [Uncertain], direction: [F64]) -> List<F64> {
+  var length = 0.0
+  for part in direction { length = length.hypot(part) }
+  if not length.is_finite() { fail Overflow {} }
+  if length == 0.0 { return variables.map(variable => variable.observed) }
+
+  List.filled_by(variables.size, i => {
+    variables[i].observed + direction[i] / length * reach(variables[i], direction[i])
+  })
+}
+
+type Climber { expression: read Expression, variables: [Uncertain], goal: Goal }
+
+// `height` is the expression's value, negated if the goal is the lowest.
+type Position { point: List<F64>, height: F64 }
+
+fn Climber.position(self, take point: List<F64>) -> Position {
+  height = @goal.sign * @expression.value(point)
+  if not height.is_finite() { fail Overflow {} }
+  Position { point, height }
+}
+
+// Returns the best plausible point for the expression's tangent at `point`.
+fn Climber.steepest_edge(self, point: [F64]) -> List<F64> {
+  gradient = @expression.gradient(point)
+  direction = List.filled_by(gradient.size, i => {
+    slope = @goal.sign * gradient[i]
+    slope * reach(@variables[i], slope)
+  })
+
+  edge(@variables, direction)
+}
+
+// This is the Frank-Wolfe method. The region is convex, so every step stays inside it.
+fn Climber.climb(self, start: [F64]) -> Position {
+  var here = @position(copy start), gained = 0.0
+  for _ in 0..max_climbing_steps {
+    next = @best_toward(here, @steepest_edge(here.point))
+    gain = next.height - here.height
+    gained += gain
+    here = next
+    if gain <= gained * negligible_gain { break }
+  }
+
+  here
+}
+
+// Tries going all the way to `target`, half of the way, a quarter and so on.
+fn Climber.best_toward(self, from: Position, target: [F64]) -> Position {
+  var best = from, share = 1.0
+  for _ in 0..=max_step_halvings {
+    tried = @position(
+      List.filled_by(target.size, i => from.point[i] + share * (target[i] - from.point[i]))
+    )
+    if tried.height > best.height { best = tried }
+    share /= 2.0
+  }
+
+  best
+}
