@@ -1,0 +1,93 @@
+// A formula's confidence interval: its least and greatest value over the plausible totals.
+import ./counters { Counter, Export, Window, requests_name }
+import ./expression { Constant, Expression, Step }
+import ./extremes
+import ./fraction { Fraction }
+import ./sampling { Uncertain }
+
+// These are exact, and haven't been rounded yet. `estimate` is the value at the observed totals.
+pub data Interval { estimate: Fraction, low: Fraction, high: Fraction }
+
+pub type NoInterval = divisor_may_be_zero | overflow
+
+// Each counter in the formula has to be in the export, in a window that has requests.
+pub fn compute(formula: [Step<Counter>], export: Export, z: F64) -> Interval {
+  // Near a zero divisor the formula has no bounds, however tame it looks at the observed totals.
+  for divisor in expression.divisors(formula) {
+    range = plausible_range(divisor, export, z)
+    if range.low.sign() <= 0 <= range.high.sign() { fail NoInterval.divisor_may_be_zero }
+  }
+
+  plausible_range(formula, export, z)
+}
+
+fn plausible_range(formula: [Step<Counter>], export: Export, z: F64) -> Interval {
+  model = Model.of(formula, export, z)
+  estimate = model.exact_value(model.variables.map(variable => variable.observed))
+  points = extremes.candidates(model.expression, model.variables) catch extremes.Overflow {} {
+    fail NoInterval.overflow
+  }
+
+  var range = Interval { estimate, low: estimate, high: estimate }
+  for point in points {
+    value = model.exact_value(point)
+    if value.is_less_than(range.low) { range.low = value }
+    if range.high.is_less_than(value) { range.high = value }
+  }
+
+  range
+}
+
+// The independent things that chance acts on.
+type Source = traffic(Window) | at_same_traffic(Counter)
+
+// A formula that's rewritten over its sources. `indexes` gives each one's place in `variables`.
+type Model {
+  expression: Expression = Expression { steps: [] },
+  variables: List<Uncertain> = [],
+  indexes: Map<Source, Size> = Map(),
+}
+
+fn Model.of(formula: [Step<Counter>], export: Export, z: F64) -> Model {
+  var model = Model {}
+  for step in formula {
+    match step {
+      :constant(constant) => model.expression.steps.push(:constant(constant))
+      :apply(operator) => model.expression.steps.push(:apply(operator))
+      :variable(counter) => model.add_counter(counter, export, z)
+    }
+  }
+
+  model
+}
+
+// A counter becomes its total at the observed traffic, times its window's traffic factor.
+fn Model.add_counter(edit self, counter: Counter, export: Export, z: F64) {
+  requests = export.requests(counter.window)
+  if counter.name == requests_name {
+    @expression.steps.push(:constant(Constant { exact: exact(requests), nearest: requests }))
+  } else {
+    total = export.totals.get(counter) else panic("unknown counters were refused")
+    @add_variable(:at_same_traffic(counter), sampling.at_same_traffic(total, requests, z))
+  }
+
+  @add_variable(:traffic(counter.window), sampling.traffic(requests, z))
+  @expression.steps.push(:apply(:multiply))
+}
+
+// A source that appears twice is one variable, so that its errors can cancel or reinforce.
+fn Model.add_variable(edit self, source: Source, variable: Uncertain) {
+  if not @indexes.has(source) {
+    @indexes[source] = @variables.size
+    @variables.push(variable)
+  }
+
+  @expression.steps.push(:variable(@indexes.get(source) else panic("it was just added")))
+}
+
+fn Model.exact_value(self, point: [F64]) -> Fraction {
+  @expression.exact_value(point.map(number => exact(number)))
+    else fail NoInterval.divisor_may_be_zero
+}
+
+fn exact(number: F64) -> Fraction { Fraction.from_float(number) else fail NoInterval.overflow }

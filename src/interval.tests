@@ -1,0 +1,122 @@
+import random
+import ./metrics
+import ./tolerance
+
+const z_95 = 1.959963984540054
+
+// `rows` are the export's, with a space between them.
+fn interval_of(formula: Str, rows: Str) -> Interval {
+  export = counters.parse("counter,canary,baseline\n{rows.replace(" ", "\n")}")
+  compute(metrics.parse("m = {formula} within 0 to 1")[0].formula, export, z_95)
+}
+
+fn bounds(formula: Str, rows: Str) -> Text {
+  interval = interval_of(formula, rows)
+  span = tolerance.round_outward(interval.low, interval.high)
+  "{span.low.decimal()} {span.high.decimal()}"
+}
+
+fn float(number: Fraction) -> F64 { number.to_float() else panic("a test's numbers are small") }
+
+const per_thousand = "1000 * canary.errors / canary.requests"
+const rate_gap = "canary.errors / canary.requests - baseline.errors / baseline.requests"
+const rate_ratio = "(canary.errors / canary.requests) / (baseline.errors / baseline.requests)"
+const latency_ratio = "(canary.ms / canary.requests) / (baseline.ms / baseline.requests)"
+
+test "a rate has the textbook score interval" {
+  expect bounds(per_thousand, "requests,1000,1 errors,10,0") == "5.4319 18.4095"
+}
+
+test "no errors in ten requests doesn't show a low rate" {
+  expect bounds(per_thousand, "requests,10,1 errors,0,0") == "0.0000 384.1459"
+}
+
+test "a difference of rates has the textbook interval, by Newcombe's method" {
+  expect bounds(rate_gap, "requests,1000,1000 errors,10,3") == "-0.0004 0.0157"
+}
+
+test "a counter that appears twice is one quantity" {
+  rows = "requests,1000,1 errors,10,0"
+  expect bounds("canary.errors - canary.errors", rows) == "0.0000 0.0000"
+  expect bounds("canary.errors + canary.errors", rows) == bounds("2 * canary.errors", rows)
+}
+
+test "a bound that's exactly on a basis point stays there" (more_successes: u16) {
+  successes = Int(more_successes) + 100
+  rows = "requests,{successes},1 ok,{successes},0 errors,0,0"
+  expect bounds("100 * canary.ok / (canary.ok + canary.errors)", rows).ends_with(" 100.0000")
+  expect bounds("0.3 + canary.errors / canary.requests", rows).starts_with("0.3000 ")
+}
+
+test "a small term isn't lost beside a large one" {
+  rows = "requests,1000,1 errors,10,0"
+  large = "1{"0".repeat(30)}"
+  expect bounds("{large} + {per_thousand} - {large}", rows) == bounds(per_thousand, rows)
+}
+
+test "a divisor that could be zero gives no interval" {
+  formula = each(
+    "canary.errors / baseline.timeouts",
+    "1 / (canary.errors - baseline.errors)",
+    "1 / (1 / (baseline.errors - canary.errors))",
+    "0 * (1 / 0)",
+  )
+  expect interval_of(
+    formula,
+    "requests,1000,1000 errors,12,10 timeouts,0,0",
+  ) fails NoInterval.divisor_may_be_zero
+}
+
+test "a divisor that's safely negative is fine" {
+  expect bounds("1000 * canary.errors / -canary.requests", "requests,1000,1 errors,10,0")
+    == "-18.4095 -5.4319"
+}
+
+test "numbers beyond a float give no interval" {
+  expect interval_of("canary.a * canary.a", "requests,1000,1 a,1e200,0") fails NoInterval.overflow
+  expect interval_of("canary.a", "requests,1e-300,1 a,1e300,0") fails NoInterval.overflow
+}
+
+test "more traffic at the same rates narrows the interval" (canary: u8, more_baseline: u8) {
+  formula = each(per_thousand, rate_gap, rate_ratio)
+  baseline = Int(more_baseline) + 1
+  thin = interval_of(formula, "requests,1000,1000 errors,{canary},{baseline}")
+  thick = interval_of(formula, "requests,10000,10000 errors,{canary}0,{baseline}0")
+  expect float(thin.low) <= float(thick.low) and float(thick.high) < float(thin.high)
+}
+
+// The totals of a window whose requests are drawn one at a time, with none of the model's formulas.
+data Drawn { requests: Int = 0, errors: Int = 0, ms: F64 = 0.0 }
+
+fn draw_window(edit rng: random.Rng, error_rate: F64, mean_ms: F64) -> Drawn {
+  var drawn = Drawn {}
+  for _ in 0..4000 {
+    if not rng.chance(0.1) { continue }
+    drawn.requests += 1
+    if rng.chance(error_rate) { drawn.errors += 1 }
+    drawn.ms -= mean_ms * (1.0 - rng.float()).ln()
+  }
+
+  drawn
+}
+
+test "a 95% interval holds the true value in about 95% of simulated windows" {
+  (formula, truth) = each(
+    (per_thousand, 20.0),
+    (rate_gap, -0.02),
+    (rate_ratio, 0.5),
+    (latency_ratio, 1.2),
+    ("canary.ms / baseline.ms", 1.2),
+  )
+
+  var rng = random.new(1), hits = 0
+  for _ in 0..500 {
+    (c, b) = (draw_window(edit rng, 0.02, 120.0), draw_window(edit rng, 0.04, 100.0))
+    rows = "requests,{c.requests},{b.requests} errors,{c.errors},{b.errors} ms,{c.ms},{b.ms}"
+    interval = interval_of(formula, rows)
+    if float(interval.low) <= truth <= float(interval.high) { hits += 1 }
+  }
+
+  // 475 are expected, with a standard deviation of 5.
+  expect 460 <= hits <= 490
+}
