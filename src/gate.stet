@@ -1,0 +1,123 @@
+// The decision: which metrics pass, and whether the release does.
+import ./counters { Counter, Export, Window }
+import ./interval { NoInterval }
+import ./metrics { Metric }
+import ./sampling { Confidence }
+import ./tolerance { BasisPoints, Span, lies_within }
+
+pub data Unknown { metric: Text, counter: Counter }
+pub data UnknownCounters { all: List<Unknown> }
+
+pub type NoData = no_requests(Window) | no_interval(NoInterval)
+pub type Outcome = measured(estimate: BasisPoints, bounds: Span) | no_data(NoData)
+
+pub data Finding { name: Text, band: Span, outcome: Outcome }
+
+pub fn Finding.passes(self) -> Bool {
+  claim result == match @outcome {
+    :measured(_, bounds) => lies_within(bounds.low, @band) and lies_within(bounds.high, @band)
+    :no_data(_) => false
+  }
+
+  @outcome is :measured(_, bounds) and @band.contains(bounds)
+}
+
+pub fn release_passes(findings: [Finding]) -> Bool {
+  claim result == (findings.size > 0 and every finding in findings { finding.passes() })
+
+  not findings.is_empty() and findings.all(finding => finding.passes())
+}
+
+spec fn names_unknown_counter(metric: Metric, export: Export) -> Bool {
+  any step in metric.formula {
+    step is :variable(counter) and not export.totals.has(counter)
+  }
+}
+
+spec fn has_empty_window(metric: Metric, export: Export) -> Bool {
+  export.requests(:canary) == 0.0 or any step in metric.formula {
+    step is :variable(counter) and export.requests(counter.window) == 0.0
+  }
+}
+
+pub fn review(metrics: [Metric], export: Export, confidence: Confidence) -> List<Finding> {
+  // An unknown counter in any formula is refused, before anything is computed.
+  claim fails == any metric in metrics { names_unknown_counter(metric, export) }
+  claim if fails { interval.compute never called }
+
+  // Every metric gets a finding, against its own band.
+  claim if succeeds { result.size == metrics.size }
+  claim if succeeds {
+    every i, metric in metrics {
+      result[i].name == metric.name and result[i].band == metric.band
+    }
+  }
+
+  // A release is never widened on the evidence of a window without requests.
+  claim if succeeds {
+    every i, metric in metrics {
+      if has_empty_window(metric, export) { result[i].outcome is :no_data(:no_requests(_)) }
+    }
+  }
+
+  unknown = unknown_counters(metrics, export)
+  if not unknown.is_empty() { fail UnknownCounters { all: unknown } }
+
+  z = sampling.z_score(confidence)
+  metrics.map(metric => {
+    Finding { name: metric.name, band: metric.band, outcome: measure(metric, export, z) }
+  })
+}
+
+fn unknown_counters(metrics: [Metric], export: Export) -> List<Unknown> {
+  // Every unknown name is reported, and no known one is.
+  claim every metric in metrics {
+    every step in metric.formula {
+      if step is :variable(counter) and not export.totals.has(counter) {
+        result.has(Unknown { metric: metric.name, counter })
+      }
+    }
+  }
+
+  claim every unknown in result { not export.totals.has(unknown.counter) }
+
+  var found = List<Unknown>()
+  for metric in metrics {
+    for step in metric.formula {
+      if step is :variable(counter) and not export.has(counter) {
+        found.push_unique(Unknown { metric: metric.name, counter })
+      }
+    }
+  }
+
+  found
+}
+
+// Every metric needs the canary, since a formula over the baseline alone says nothing about it.
+fn empty_window(metric: Metric, export: Export) -> Window? {
+  claim (result is not none) == has_empty_window(metric, export)
+
+  if export.requests(:canary) == 0.0 { return :canary }
+  reads_baseline = metric.formula.any(step => step is :variable(Counter { window: :baseline, .. }))
+  if reads_baseline and export.requests(:baseline) == 0.0 { :baseline } else { none }
+}
+
+fn measure(metric: Metric, export: Export, z: F64) -> Outcome {
+  claim (result is :no_data(:no_requests(_))) == has_empty_window(metric, export)
+
+  // The bounds that are judged take in the whole of the interval that was computed.
+  claim if result is :measured(_, bounds) {
+    any interval.compute(_, _, _) returned exact {
+      tolerance.is_at_most(bounds.low.count.value(), exact.low)
+        and tolerance.is_at_least(bounds.high.count.value(), exact.high)
+    }
+  }
+
+  if empty_window(metric, export) is some(window) { return :no_data(:no_requests(window)) }
+  exact = interval.compute(metric.formula, export, z) catch reason {
+    return :no_data(:no_interval(reason))
+  }
+
+  estimate = BasisPoints.rounded(exact.estimate, :half_even)
+  :measured(estimate, tolerance.round_outward(exact.low, exact.high))
+}

@@ -1,0 +1,54 @@
+// `rows` are the export's, with a space between them.
+fn findings_for(lines: [Text], rows: Str) -> List<Finding> {
+  export = counters.parse("counter,canary,baseline\n{rows.replace(" ", "\n")}")
+  review(metrics.parse(lines.join("\n")), export, 95.0)
+}
+
+const canary_only = "own = canary.errors within -1000 to 1000"
+const baseline_only = "fleet = baseline.errors within -1000 to 1000"
+const both = "gap = canary.errors - baseline.errors within -1000 to 1000"
+
+fn passes_with_band(band: Str) -> Bool {
+  metric = "m = 1000 * canary.errors / canary.requests within {band}"
+  release_passes(findings_for([metric], "requests,1000,1 errors,10,0"))
+}
+
+// The estimate is 10, and the interval runs from 5.431986 to 18.409473.
+test passes_with_band {
+  "5.4319 to 18.4095" => true
+  "5.4320 to 18.4095" => false
+  "5.4319 to 18.4094" => false
+  "9 to 11"           => false
+}
+
+test "one metric that doesn't pass holds the release, and so does having none" {
+  rows = "requests,1000,1000 errors,10,0"
+  expect release_passes(findings_for([canary_only, both], rows))
+  bad = each("bad = canary.errors within 0 to 1", "bad = 1 / baseline.errors within -9 to 9")
+  expect not release_passes(findings_for([canary_only, bad, both], rows))
+  expect not release_passes([])
+}
+
+test "an empty baseline gives no data to the metrics that name it" {
+  findings = findings_for([canary_only, baseline_only, both], "requests,1000,0 errors,1,0")
+  expect findings[0].passes()
+  expect findings[1..].all(finding => finding.outcome == :no_data(:no_requests(:baseline)))
+}
+
+test "an empty canary gives no data to any metric" {
+  findings = findings_for([canary_only, baseline_only, both], "requests,0,1000 errors,0,1")
+  expect findings.map(finding => finding.outcome) == List.filled(3, :no_data(:no_requests(:canary)))
+}
+
+test "each unknown counter is reported once for its metric, even if a window is empty" {
+  typo = "typo = canary.erors + canary.erors within 0 to 1"
+  expect findings_for(
+    [canary_only, typo, both],
+    "requests,{each(0, 9)},9 errors,0,",
+  ) fails UnknownCounters {
+    all: [
+      Unknown { metric: "typo", counter: Counter { window: :canary, name: "erors" } },
+      Unknown { metric: "gap", counter: Counter { window: :baseline, name: "errors" } },
+    ],
+  }
+}
