@@ -1,0 +1,4 @@
+counter,canary,baseline
+requests,50000,950000
+errors,55,990
+latency_ms,6150000,114000000
