@@ -22,6 +22,11 @@ pub fn Export.requests(self, window: Window) -> Total {
     else panic("an export without requests is refused as it's read")
 }
 
+// The counter NAME_squares, if the export has it, says how unevenly NAME is spread over requests.
+pub fn Export.squares(self, counter: Counter) -> Total? {
+  @totals.get(Counter { ..counter, name: "{counter.name}_squares" })
+}
+
 // An empty cell means that the window lacks the counter, which isn't the same as a total of zero.
 pub fn parse(text: Str) -> Export {
   export = read_rows(text) catch csv.ParseError(e) {

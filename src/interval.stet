@@ -68,7 +68,8 @@ fn Model.add_counter(edit self, counter: Counter, export: Export, z: F64) {
     @expression.steps.push(:constant(Constant { exact: exact(requests), nearest: requests }))
   } else {
     total = export.totals.get(counter) else panic("unknown counters were refused")
-    @add_variable(:at_same_traffic(counter), sampling.at_same_traffic(total, requests, z))
+    variable = sampling.at_same_traffic(total, requests, z, export.squares(counter))
+    @add_variable(:at_same_traffic(counter), variable)
   }
 
   @add_variable(:traffic(counter.window), sampling.traffic(requests, z))

@@ -120,3 +120,16 @@ test "a 95% interval holds the true value in about 95% of simulated windows" {
   // 475 are expected, with a standard deviation of 5.
   expect 460 <= hits <= 490
 }
+
+test "with its sum of squares, a long-tailed latency's interval holds the true mean" {
+  var rng = random.new(2), hits = 0
+  for _ in 0..500 {
+    // One request in twenty takes a second, and the rest take 20 ms, for a mean of 69 ms.
+    latencies = List.filled_by(1000, _ => if rng.chance(0.05) { 1000 } else { 20 })
+    rows = "requests,1000,1 ms,{latencies.sum()},0 ms_squares,{latencies.sum(ms => ms * ms)},0"
+    interval = interval_of("canary.ms / canary.requests", rows)
+    if float(interval.low) <= 69.0 <= float(interval.high) { hits += 1 }
+  }
+
+  expect 460 <= hits <= 490
+}

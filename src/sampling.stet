@@ -35,12 +35,19 @@ pub fn traffic(requests: Total, z: F64) -> Uncertain {
   Uncertain { observed: 1.0, down: count.down / requests, up: count.up / requests }
 }
 
-// How a total could differ if the traffic were the same.
-pub fn at_same_traffic(total: Total, requests: Total, z: F64) -> Uncertain {
+// How a total could differ if the traffic were the same. `squares` is the sum of the square of what
+// each request added, if that's known.
+pub fn at_same_traffic(total: Total, requests: Total, z: F64, squares: Total? = none) -> Uncertain {
   require requests > 0.0
 
   // A million microseconds from ten requests are ten pieces of evidence, and not a million.
-  event_size = max(1.0, total / requests)
+  mean = total / requests
+  var event_size = max(1.0, mean)
+
+  // The total's variance is modeled as total * event_size, and measured as squares - total * mean.
+  // A measured one only ever widens the interval, since a few requests can be alike by luck.
+  if squares is some(sum) and total > 0.0 { event_size = max(event_size, sum / total - mean) }
+
   count = count_of_events(total / event_size, z)
   Uncertain { observed: total, down: count.down * event_size, up: count.up * event_size }
 }

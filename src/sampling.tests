@@ -23,6 +23,15 @@ test "a sum's limits depend on its requests, and not on its unit" {
   expect limits(at_same_traffic(990_000.0, 99.0, 2.0)) == "810000.000 1210000.000"
 }
 
+test "a sum of squares widens the limits, and never narrows them" {
+  // Three of a million requests added 100 each.
+  expect limits(at_same_traffic(300.0, 1e6, 2.0, squares: 30_000.0)) == "100.000 899.999"
+
+  alike = at_same_traffic(990.0, 99.0, 2.0, squares: each(0.0, 9900.0, 19_800.0))
+  expect limits(alike) == "810.000 1210.000"
+  expect limits(at_same_traffic(0.0, 99.0, 2.0, squares: each(0.0, 5.0))) == "0.000 4.000"
+}
+
 test "a total could always be higher, and never negative" (total: u32, more_requests: u32) {
   number = at_same_traffic(F64(total), F64(more_requests) + 1.0, z_score(each(50.0, 95.0, 99.999)))
   expect number.up > 0.0 and 0.0 <= number.down <= number.observed
