@@ -14,11 +14,17 @@ pub type NoInterval = divisor_may_be_zero | overflow
 pub fn compute(formula: [Step<Counter>], export: Export, z: F64) -> Interval {
   // Near a zero divisor the formula has no bounds, however tame it looks at the observed totals.
   for divisor in expression.divisors(formula) {
-    range = plausible_range(divisor, export, z)
-    if range.low.sign() <= 0 <= range.high.sign() { fail NoInterval.divisor_may_be_zero }
+    if plausible_range(divisor, export, z).reaches_zero() { fail NoInterval.divisor_may_be_zero }
   }
 
   plausible_range(formula, export, z)
+}
+
+// A square touches zero without crossing it, and the search only gets very near to such a point. So
+// an end that's within a millionth of the interval's width from zero counts as reaching it.
+fn Interval.reaches_zero(self) -> Bool {
+  slack = @high.plus(@low.negated()).times(exact(1e-6))
+  @low.plus(slack.negated()).sign() <= 0 <= @high.plus(slack).sign()
 }
 
 fn plausible_range(formula: [Step<Counter>], export: Export, z: F64) -> Interval {

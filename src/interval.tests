@@ -59,6 +59,8 @@ test "a divisor that could be zero gives no interval" {
     "canary.errors / baseline.timeouts",
     "1 / (canary.errors - baseline.errors)",
     "1 / (1 / (baseline.errors - canary.errors))",
+    "1 / ((canary.errors - baseline.errors) * (canary.errors - baseline.errors))",
+    "1 / ((canary.errors - baseline.errors) * (baseline.errors - canary.errors))",
     "0 * (1 / 0)",
   )
   expect interval_of(
