@@ -34,9 +34,13 @@ spec fn names_unknown_counter(metric: Metric, export: Export) -> Bool {
   }
 }
 
+spec fn has_no_requests(window: Window, export: Export) -> Bool {
+  export.totals.get(Counter { window, name: "requests" }) is some(requests) and requests == 0.0
+}
+
 spec fn has_empty_window(metric: Metric, export: Export) -> Bool {
-  export.requests(:canary) == 0.0 or any step in metric.formula {
-    step is :variable(counter) and export.requests(counter.window) == 0.0
+  has_no_requests(:canary, export) or any step in metric.formula {
+    step is :variable(counter) and has_no_requests(counter.window, export)
   }
 }
 
