@@ -10,7 +10,7 @@ pub fn render(findings: [Finding], confidence: Confidence) -> Text {
   ]
   for finding in findings { rows.push(row(finding)) }
 
-  passed = findings.count(finding => finding.passes())
+  passed = findings.count(finding => finding.passes()).with_commas()
   verdict = if gate.release_passes(findings) { "PASS" } else { "HOLD" }
   summary = "{verdict}: {passed} of {findings.size.with_noun("metric", "metrics")} passed"
   "{unicode.format_table(rows, [:left, :right])}\n{summary}\n"
