@@ -19,3 +19,16 @@
 4. A window with zero requests gives its metrics no data, never a pass.
 5. If I name a counter that the export lacks, I'm told which, and nothing is computed.
 6. Thin evidence gives a wide interval: no errors in ten requests doesn't show a low error rate.
+
+## Other rules
+
+- A band whose ends aren't whole basis points, or are in the wrong order, is refused.
+- A metrics file with no metrics is refused, and so is a name that's used twice in either file.
+- A total may have a fraction or an exponent. One that's negative or not finite is refused.
+- The export's columns may come in any order, and extra columns are ignored.
+- A name in the metrics file has ASCII letters, digits, `_`, `.` and `:`, and its case matters.
+- A formula that's nested about 1,000 deep is refused.
+- A metric whose numbers overflow a 64-bit float has no data.
+- A divisor "could be zero" if its interval gets within a millionth of its own width of zero.
+- The estimate is rounded to the nearest basis point, and plays no part in the verdict.
+- The same input always gives the same interval.
