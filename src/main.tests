@@ -73,6 +73,36 @@ test "a higher confidence widens the interval" with scenarios {
   })
 }
 
+test "the confidence that's printed is the one that's applied" with scenarios {
+  (percent, bounds, exit_code) = each(
+    ("50", "8.0824 to 12.3725", 0),
+    ("94.9", "5.4459 to 18.3624", 0),
+    ("95", "5.4319 to 18.4095", 0),
+    ("95.1", "5.4178 to 18.4576", 1),
+    ("99", "4.5223 to 22.1126", 1),
+  )
+
+  with_tool(() => {
+    write_file("metrics", "m = 1000 * canary.errors / canary.requests within 0 to 18.41")
+    write_file("counters", "{header}requests,1000,1\nerrors,10,0")
+    result = run_command("metrics counters --confidence {percent}")
+    expect result.stdout.contains("{percent}% interval") and result.stdout.contains(bounds)
+    expect result.exit_code == exit_code
+  })
+}
+
+test "one failing metric holds the release, wherever it is in the file" with scenarios {
+  failing = each(0, 3, 39)
+  with_tool(() => {
+    lines = List.filled_by(40, i => "m{i} = {if i == failing { 2 } else { 1 }} within 0 to 1")
+    write_file("metrics", lines.join("\n"))
+    result = run_command("metrics counters")
+    expect result.exit_code == 1
+    expect result.stdout.ends_with("HOLD: 39 of 40 metrics passed\n")
+    expect result.stdout.lines()[failing + 1].ends_with("fail")
+  })
+}
+
 test "unknown counters are named, and no result is printed" with scenarios {
   with_tool(() => {
     expect run_command("metrics -", input: "{header}requests,9,9\nerrors,0,\nlatency_ms,,5")

@@ -1,0 +1,140 @@
+// Compares the gate's bounds with a slow model of README.md's method, which shares no code with it.
+import math { tau }
+import ./counters { Export, Window }
+import ./gate
+import ./metrics
+
+// These are from published tables of the normal distribution.
+table Level | percent: F64 | z: F64 {
+  lowest    | 50.0         | 0.674489750196
+  low       | 80.0         | 1.281551565545
+  usual     | 95.0         | 1.959963984540
+  high      | 99.0         | 2.575829303549
+  higher    | 99.5         | 2.807033768344
+  highest   | 99.99        | 3.890591886413
+}
+
+type Requests = Int where 1 <= it <= 1_000_000
+
+// A window with one counter, x. `spread` is its sum of squares divided by its total.
+data Totals { requests: Requests, x: u16, spread: u16? }
+
+fn Totals.squares_cell(self) -> Text {
+  if @spread is some(spread) { "{Int(spread) * Int(@x)}" } else { "" }
+}
+
+data Limits { low: F64, observed: F64, high: F64 }
+
+// Finds by bisection the mean from which `count` is z standard deviations away.
+fn score_limit(count: F64, z: F64, beyond: F64) -> F64 {
+  var inside = count, outside = beyond
+  for _ in 0..100 {
+    mean = (inside + outside) / 2.0
+    if (count - mean).abs() <= z * mean.sqrt() { inside = mean } else { outside = mean }
+  }
+
+  inside
+}
+
+fn limits_of_events(total: F64, event_size: F64, z: F64) -> Limits {
+  count = total / event_size
+  Limits {
+    low: score_limit(count, z, 0.0) * event_size,
+    observed: total,
+    high: score_limit(count, z, 1e9) * event_size,
+  }
+}
+
+fn Totals.traffic(self, z: F64) -> Limits { limits_of_events(F64(@requests), 1.0, z) }
+
+fn Totals.rate(self, z: F64) -> Limits {
+  mean = F64(@x) / F64(@requests)
+  var variance = if mean <= 1.0 { mean } else { mean * mean }
+  if @spread is some(spread) { variance = max(variance, F64(spread) * mean - mean * mean) }
+  event_size = if @x == 0 { 1.0 } else { variance / mean }
+  limits_of_events(mean, event_size / F64(@requests), z)
+}
+
+fn Limits.moved(self, share: F64) -> F64 {
+  @observed + share.abs() * ((if share < 0.0 { @low } else { @high }) - @observed)
+}
+
+// Walks around the edge of the region, which is where each formula here has its extremes.
+fn combined(a: Limits, b: Limits, combine: fn(F64, F64) -> F64) -> Limits {
+  observed = combine(a.observed, b.observed)
+  var low = observed, high = observed
+  for spoke in 0..20_000 {
+    angle = tau * F64(spoke) / 20_000.0
+    value = combine(a.moved(angle.cos()), b.moved(angle.sin()))
+    low = min(low, value)
+    high = max(high, value)
+  }
+
+  Limits { low, observed, high }
+}
+
+fn outcome_of(formula: Str, export: Export, level: Level) -> gate.Outcome {
+  gate.review(
+    metrics.parse("m = 1000 * ({formula}) within 0 to 1"),
+    export,
+    level.percent,
+  )[0].outcome
+}
+
+fn expect_bounds(formula: Str, export: Export, level: Level, model: Limits) {
+  :measured(_, bounds) = outcome_of(formula, export, level) else panic("{formula} has no data")
+  low = bounds.low.decimal().to_float() else panic("a bound is a number")
+  high = bounds.high.decimal().to_float() else panic("a bound is a number")
+
+  // This allows for rounding to a basis point, and for the gaps between the model's spokes.
+  slack = 0.0001 + 1000.0 * (model.high - model.low) / 1e5
+  expect (low - 1000.0 * model.low).abs() <= slack
+  expect (high - 1000.0 * model.high).abs() <= slack
+}
+
+fn expect_same_as_model(canary: Totals, baseline: Totals, level: Level) {
+  export = counters.parse(
+    "counter,canary,baseline\nrequests,{canary.requests},{baseline.requests}\n"
+      + "x,{canary.x},{baseline.x}\nx_squares,{canary.squares_cell()},{baseline.squares_cell()}"
+  )
+
+  z = level.z
+  for (window, totals) in [(Window.canary, canary), (Window.baseline, baseline)] {
+    (x, requests) = ("{window.name}.x", "{window.name}.requests")
+    expect_bounds(requests, export, level, totals.traffic(z))
+    expect_bounds("{x} / {requests}", export, level, totals.rate(z))
+    expect_bounds(x, export, level, combined(totals.rate(z), totals.traffic(z), (a, b) => a * b))
+  }
+
+  share = combined(canary.traffic(z), baseline.traffic(z), (a, b) => a / b)
+  expect_bounds("canary.requests / baseline.requests", export, level, share)
+
+  (canary_rate, baseline_rate) = ("canary.x / canary.requests", "baseline.x / baseline.requests")
+  gap = combined(canary.rate(z), baseline.rate(z), (a, b) => a - b)
+  expect_bounds("{canary_rate} - {baseline_rate}", export, level, gap)
+
+  ratio = "{canary_rate} / ({baseline_rate} + 0.01)"
+  divisor = baseline.rate(z)
+  if divisor.low + 0.01 <= (divisor.high - divisor.low) / 1e6 {
+    expect outcome_of(ratio, export, level) == :no_data(:no_interval(:divisor_may_be_zero))
+  } else {
+    expect_bounds(ratio, export, level, combined(canary.rate(z), divisor, (a, b) => a / (b + 0.01)))
+  }
+}
+
+test "each window has its own traffic and its own sum of squares, at every confidence" {
+  busy = Totals { requests: 9000, x: 40, spread: none }
+  thin = Totals { requests: 30, x: 3000, spread: 900 }
+  (canary, baseline) = each((busy, thin), (thin, busy))
+  expect_same_as_model(canary, baseline, each(Level.all))
+}
+
+test "a divisor that gets within a millionth of its width of zero gives no data" {
+  // The rate reaches about 15 times the spread, so the divisor's 0.01 is a millionth of it at 660.
+  baseline = Totals { requests: 1, x: 1, spread: u16(each(640, 669)) }
+  expect_same_as_model(Totals { requests: 1, x: 0, spread: none }, baseline, :highest)
+}
+
+test "the bounds are those of the plain model" (canary: Totals, baseline: Totals, level: Level) {
+  expect_same_as_model(canary, baseline, level)
+}
