@@ -44,6 +44,17 @@ spec fn has_empty_window(metric: Metric, export: Export) -> Bool {
   }
 }
 
+// The outcome is this formula's own interval over this export, rounded outward, if it has one.
+spec fn is_outcome_of(outcome: Outcome, metric: Metric, export: Export, z: F64) -> Bool {
+  if has_empty_window(metric, export) {
+    outcome is :no_data(:no_requests(window)) and has_no_requests(window, export)
+  } else if interval.compute(metric.formula, export, z) returns exact {
+    outcome is :measured(_, bounds) and tolerance.is_rounded_outward(bounds, exact.low, exact.high)
+  } else {
+    outcome is :no_data(:no_interval(_))
+  }
+}
+
 pub fn review(metrics: [Metric], export: Export, confidence: Confidence) -> List<Finding> {
   // An unknown counter in any formula is refused, before anything is computed.
   claim fails == any metric in metrics { names_unknown_counter(metric, export) }
@@ -54,6 +65,13 @@ pub fn review(metrics: [Metric], export: Export, confidence: Confidence) -> List
   claim if succeeds {
     every i, metric in metrics {
       result[i].name == metric.name and result[i].band == metric.band
+    }
+  }
+
+  // Its bounds come from its own formula, this export and the confidence that was asked for.
+  claim if succeeds {
+    every i, metric in metrics {
+      is_outcome_of(result[i].outcome, metric, export, sampling.z_score(confidence))
     }
   }
 
@@ -100,6 +118,7 @@ fn unknown_counters(metrics: [Metric], export: Export) -> List<Unknown> {
 // Every metric needs the canary, since a formula over the baseline alone says nothing about it.
 fn empty_window(metric: Metric, export: Export) -> Window? {
   claim (result is not none) == has_empty_window(metric, export)
+  claim if result is some(window) { has_no_requests(window, export) }
 
   if export.requests(:canary) == 0.0 { return :canary }
   reads_baseline = metric.formula.any(step => step is :variable(Counter { window: :baseline, .. }))
@@ -108,14 +127,7 @@ fn empty_window(metric: Metric, export: Export) -> Window? {
 
 fn measure(metric: Metric, export: Export, z: F64) -> Outcome {
   claim (result is :no_data(:no_requests(_))) == has_empty_window(metric, export)
-
-  // The bounds that are judged take in the whole of the interval that was computed.
-  claim if result is :measured(_, bounds) {
-    any interval.compute(_, _, _) returned exact {
-      tolerance.is_at_most(bounds.low.count.value(), exact.low)
-        and tolerance.is_at_least(bounds.high.count.value(), exact.high)
-    }
-  }
+  claim is_outcome_of(result, metric, export, z)
 
   if empty_window(metric, export) is some(window) { return :no_data(:no_requests(window)) }
   exact = interval.compute(metric.formula, export, z) catch reason {

@@ -43,14 +43,16 @@ pub fn BasisPoints.decimal(self) -> Text {
   "{sign}{digits[..point]}.{digits[point..]}"
 }
 
-pub fn round_outward(low: Fraction, high: Fraction) -> Span {
-  // Neither bound moves inward.
-  claim is_at_most(result.low.count.value(), low)
-  claim is_at_least(result.high.count.value(), high)
+// Neither bound has moved inward, and neither has moved further than it had to.
+pub spec fn is_rounded_outward(bounds: Span, low: Fraction, high: Fraction) -> Bool {
+  is_at_most(bounds.low.count.value(), low)
+    and is_at_least(bounds.high.count.value(), high)
+    and not is_at_most(bounds.low.count.value() + 1, low)
+    and not is_at_least(bounds.high.count.value() - 1, high)
+}
 
-  // Neither moves further than it has to.
-  claim not is_at_most(result.low.count.value() + 1, low)
-  claim not is_at_least(result.high.count.value() - 1, high)
+pub fn round_outward(low: Fraction, high: Fraction) -> Span {
+  claim is_rounded_outward(result, low, high)
 
   Span { low: BasisPoints.rounded(low, :floor), high: BasisPoints.rounded(high, :ceiling) }
 }
