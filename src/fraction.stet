@@ -6,12 +6,24 @@ import big { Integer }
 pub type Fraction { pub readonly numerator: Integer, pub readonly denominator: Integer }
   claim @denominator.value() > 0
 
+// Whether this is the same number as top / bottom, where bottom isn't zero.
+pub spec fn Fraction.equals(self, top: Int, bottom: Int) -> Bool {
+  @numerator.value() * bottom == top * @denominator.value()
+}
+
+pub spec fn Fraction.is_at_most(self, other: Fraction) -> Bool {
+  @numerator.value() * other.denominator.value() <= other.numerator.value() * @denominator.value()
+}
+
 pub fn Fraction.whole(take number: Integer) -> Fraction {
   Fraction { numerator: number, denominator: Integer.from_int(1) }
 }
 
 // Returns none if the denominator is zero.
 pub fn Fraction.of(numerator: Integer, denominator: Integer) -> Fraction? {
+  claim (result is none) == (denominator.value() == 0)
+  claim if result is some(fraction) { fraction.equals(numerator.value(), denominator.value()) }
+
   if denominator.is_zero() { return none }
   if denominator.negative {
     return Fraction { numerator: numerator.neg(), denominator: denominator.neg() }
@@ -45,17 +57,37 @@ fn is_digits(text: Str) -> Bool {
 // Returns the nearest float, or none if it's too large for one.
 pub fn Fraction.to_float(self) -> F64? { @numerator.divide_to_float(@denominator) }
 
-pub fn Fraction.sign(self) -> Int { @numerator.sign() }
+pub fn Fraction.sign(self) -> Int {
+  claim result == @numerator.value().sign()
+
+  @numerator.sign()
+}
 
 pub fn Fraction.is_less_than(self, other: Fraction) -> Bool {
+  claim result == not other.is_at_most(self)
+
   @numerator.mul(other.denominator).compare(other.numerator.mul(@denominator)) < 0
 }
 
+pub proof fn order_is_transitive(a: Fraction, b: Fraction, c: Fraction) {
+  claim if a.is_at_most(b) and b.is_at_most(c) { a.is_at_most(c) }
+}
+
 pub fn Fraction.negated(self) -> Fraction {
+  claim result.equals(-@numerator.value(), @denominator.value())
+
   Fraction { numerator: @numerator.neg(), denominator: @denominator }
 }
 
 pub fn Fraction.plus(self, other: Fraction) -> Fraction {
+  claim if @numerator.value() >= 0 and other.numerator.value() >= 0 {
+    result.numerator.value() >= 0
+  }
+
+  claim if @numerator.value() <= 0 and other.numerator.value() <= 0 {
+    result.numerator.value() <= 0
+  }
+
   Fraction {
     numerator: @numerator.mul(other.denominator).add(other.numerator.mul(@denominator)),
     denominator: @denominator.mul(other.denominator),

@@ -24,6 +24,16 @@ test "arithmetic agrees with floats on small whole numbers" (a: i16, b: i16) {
   }
 }
 
+test "sums and order are right when the denominators differ" (a: i16, b: i16) {
+  x = Fraction.of(Integer.from_int(Int(a)), Integer.from_int(4)) else panic("4 isn't zero")
+  y = Fraction.of(Integer.from_int(Int(b)), Integer.from_int(-32)) else panic("-32 isn't zero")
+  (near_x, near_y) = (F64(a) / 4.0, F64(b) / -32.0)  // These are exact too.
+  expect x.plus(y).to_float() == near_x + near_y
+  expect x.times(y).to_float() == near_x * near_y
+  expect x.is_less_than(y) == (near_x < near_y)
+  if b != 0 { expect x.over(y)?.to_float() == near_x / near_y }
+}
+
 test "a finite float converts without loss" (number: F64) {
   if Fraction.from_float(number) is some(fraction) {
     expect fraction.to_float() == number

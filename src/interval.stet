@@ -1,4 +1,5 @@
 // A formula's confidence interval: its least and greatest value over the plausible totals.
+import big { Integer }
 import ./counters { Counter, Export, Window, requests_name }
 import ./expression { Constant, Expression, Step }
 import ./extremes
@@ -8,10 +9,24 @@ import ./sampling { Uncertain }
 // These are exact, and haven't been rounded yet. `estimate` is the value at the observed totals.
 pub data Interval { estimate: Fraction, low: Fraction, high: Fraction }
 
+pub spec fn Interval.takes_in(self, value: Fraction) -> Bool {
+  @low.is_at_most(value) and value.is_at_most(@high)
+}
+
 pub type NoInterval = divisor_may_be_zero | overflow
 
 // Each counter in the formula has to be in the export, in a window that has requests.
 pub fn compute(formula: [Step<Counter>], export: Export, z: F64) -> Interval {
+  claim if succeeds { result.takes_in(result.estimate) }
+
+  // There's no interval if that of any divisor takes in zero.
+  claim if succeeds {
+    every divisor in expression.divisors(formula) {
+      plausible_range(divisor, export, z) returns range
+        and (range.low.numerator.value() > 0 or range.high.numerator.value() < 0)
+    }
+  }
+
   // Near a zero divisor the formula has no bounds, however tame it looks at the observed totals.
   for divisor in expression.divisors(formula) {
     if plausible_range(divisor, export, z).reaches_zero() { fail NoInterval.divisor_may_be_zero }
@@ -23,20 +38,48 @@ pub fn compute(formula: [Step<Counter>], export: Export, z: F64) -> Interval {
 // A square touches zero without crossing it, and the search only gets very near to such a point. So
 // an end that's within a millionth of the interval's width from zero counts as reaching it.
 fn Interval.reaches_zero(self) -> Bool {
-  slack = @high.plus(@low.negated()).times(exact(1e-6))
+  claim if @low.numerator.value() <= 0 <= @high.numerator.value() { result }
+
+  width = @high.plus(@low.negated())
+  prove if @low.numerator.value() <= 0 <= @high.numerator.value() { width.numerator.value() >= 0 }
+  slack = width.over(Fraction.whole(Integer.from_int(1_000_000))) else panic("a million isn't zero")
+  prove if width.numerator.value() >= 0 { slack.numerator.value() >= 0 }
   @low.plus(slack.negated()).sign() <= 0 <= @high.plus(slack).sign()
 }
 
 fn plausible_range(formula: [Step<Counter>], export: Export, z: F64) -> Interval {
+  claim if succeeds { result.takes_in(result.estimate) }
+
   model = Model.of(formula, export, z)
   estimate = model.exact_value(model.variables.map(variable => variable.observed))
   points = extremes.candidates(model.expression, model.variables) catch extremes.Overflow {} {
     fail NoInterval.overflow
   }
 
+  Interval.spanning(estimate, points.map(point => model.exact_value(point)))
+}
+
+fn Interval.spanning(estimate: Fraction, values: [Fraction]) -> Interval {
+  claim result.estimate == estimate and result.takes_in(estimate)
+  claim every value in values { result.takes_in(value) }
+
   var range = Interval { estimate, low: estimate, high: estimate }
-  for point in points {
-    value = model.exact_value(point)
+  for at, value in values {
+    invariant range.takes_in(estimate)
+    invariant every earlier in values[..at] { range.takes_in(earlier) }
+
+    prove every other in values {
+      if value.is_at_most(range.low) and range.low.is_at_most(other) { value.is_at_most(other) }
+    } by {
+      fraction.order_is_transitive(value, range.low, other)
+    }
+
+    prove every other in values {
+      if other.is_at_most(range.high) and range.high.is_at_most(value) { other.is_at_most(value) }
+    } by {
+      fraction.order_is_transitive(other, range.high, value)
+    }
+
     if value.is_less_than(range.low) { range.low = value }
     if range.high.is_less_than(value) { range.high = value }
   }
