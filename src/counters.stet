@@ -18,17 +18,28 @@ pub data Export { totals: Map<Counter, Total> }
 pub fn Export.has(self, counter: Counter) -> Bool { @totals.has(counter) }
 
 pub fn Export.requests(self, window: Window) -> Total {
+  claim identical(some(result), @totals.get(Counter { window, name: "requests" }))
+
   @totals.get(Counter { window, name: requests_name })
     else panic("an export without requests is refused as it's read")
 }
 
 // The counter NAME_squares, if the export has it, says how unevenly NAME is spread over requests.
 pub fn Export.squares(self, counter: Counter) -> Total? {
+  claim identical(result, @totals.get(Counter {
+    window: counter.window,
+    name: "{counter.name}_squares",
+  }))
+
   @totals.get(Counter { ..counter, name: "{counter.name}_squares" })
 }
 
 // An empty cell means that the window lacks the counter, which isn't the same as a total of zero.
 pub fn parse(text: Str) -> Export {
+  claim if succeeds {
+    every window: Window { result.totals.has(Counter { window, name: "requests" }) }
+  }
+
   export = read_rows(text) catch csv.ParseError(e) {
     fail Problem { line: e.line, message: "{e.kind.message()}" }
   }

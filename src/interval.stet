@@ -17,6 +17,10 @@ pub type NoInterval = divisor_may_be_zero | overflow
 
 // Each counter in the formula has to be in the export, in a window that has requests.
 pub fn compute(formula: [Step<Counter>], export: Export, z: F64) -> Interval {
+  claim if succeeds {
+    plausible_range(formula, export, z) returns range and result == range
+  }
+
   claim if succeeds { result.takes_in(result.estimate) }
 
   // There's no interval if that of any divisor takes in zero.
@@ -49,6 +53,14 @@ fn Interval.reaches_zero(self) -> Bool {
 
 fn plausible_range(formula: [Step<Counter>], export: Export, z: F64) -> Interval {
   claim if succeeds { result.takes_in(result.estimate) }
+
+  // It takes in the exact value at each point that the search of this formula's model found.
+  claim if succeeds and Model.of(formula, export, z) returns model {
+    extremes.candidates(model.expression, model.variables) returns points
+      and every point in points {
+        model.exact_value(point) returns value and result.takes_in(value)
+      }
+  }
 
   model = Model.of(formula, export, z)
   estimate = model.exact_value(model.variables.map(variable => variable.observed))
@@ -97,9 +109,38 @@ type Model {
   indexes: Map<Source, Size> = Map(),
 }
 
+// A source's limits come from its own window's totals, and never from the other window's.
+spec fn has_limits_of(variable: Uncertain, source: Source, export: Export, z: F64) -> Bool {
+  window = match source {
+    :traffic(own) => own
+    :at_same_traffic(counter) => counter.window
+  }
+
+  requests = export.totals.get(Counter { window, name: "requests" }) else return false
+  requests > 0.0 and match source {
+    :traffic(_) => identical(variable, sampling.traffic(requests, z))
+    :at_same_traffic(counter) => export.totals.get(counter) is some(total)
+      and identical(variable, sampling.at_same_traffic(total, requests, z, export.squares(counter)))
+  }
+}
+
+spec fn Model.describes(self, export: Export, z: F64) -> Bool {
+  every source, index in @indexes {
+    index < @variables.size and has_limits_of(@variables[index], source, export, z)
+  }
+}
+
+spec fn Model.reads(self, step: Step<Size>, source: Source) -> Bool {
+  step is :variable(index) and @indexes.get(source) == index
+}
+
 fn Model.of(formula: [Step<Counter>], export: Export, z: F64) -> Model {
+  claim if succeeds { result.describes(export, z) }
+
   var model = Model {}
   for step in formula {
+    invariant model.describes(export, z)
+
     match step {
       :constant(constant) => model.expression.steps.push(:constant(constant))
       :apply(operator) => model.expression.steps.push(:apply(operator))
@@ -112,6 +153,13 @@ fn Model.of(formula: [Step<Counter>], export: Export, z: F64) -> Model {
 
 // A counter becomes its total at the observed traffic, times its window's traffic factor.
 fn Model.add_counter(edit self, counter: Counter, export: Export, z: F64) {
+  claim if succeeds and (old self).describes(export, z) { @describes(export, z) }
+  claim if succeeds {
+    @expression.steps[(old @expression.steps).size..] is [total, factor, :apply(:multiply)]
+      and (counter.name == "requests" or @reads(total, :at_same_traffic(counter)))
+      and @reads(factor, :traffic(counter.window))
+  }
+
   requests = export.requests(counter.window)
   if counter.name == requests_name {
     @expression.steps.push(:constant(Constant { exact: exact(requests), nearest: requests }))
