@@ -1,5 +1,6 @@
 // The decision: which metrics pass, and whether the release does.
 import ./counters { Counter, Export, Window }
+import ./fraction
 import ./interval { NoInterval }
 import ./metrics { Metric }
 import ./sampling { Confidence }
@@ -28,7 +29,7 @@ pub fn release_passes(findings: [Finding]) -> Bool {
   not findings.is_empty() and findings.all(finding => finding.passes())
 }
 
-spec fn names_unknown_counter(metric: Metric, export: Export) -> Bool {
+pub spec fn names_unknown_counter(metric: Metric, export: Export) -> Bool {
   any step in metric.formula {
     step is :variable(counter) and not export.totals.has(counter)
   }
@@ -39,6 +40,7 @@ spec fn has_no_requests(window: Window, export: Export) -> Bool {
 }
 
 spec fn has_empty_window(metric: Metric, export: Export) -> Bool {
+  opaque
   has_no_requests(:canary, export) or any step in metric.formula {
     step is :variable(counter) and has_no_requests(counter.window, export)
   }
@@ -55,10 +57,18 @@ spec fn is_outcome_of(outcome: Outcome, metric: Metric, export: Export, z: F64) 
   }
 }
 
+// What a pass promises, in terms of the inputs and the interval before it's rounded.
+pub spec fn is_within_tolerance(metric: Metric, export: Export, z: F64) -> Bool {
+  not has_empty_window(metric, export)
+    and interval.compute(metric.formula, export, z) returns exact
+    and tolerance.takes_in(metric.band, exact.low, exact.high)
+}
+
 pub fn review(metrics: [Metric], export: Export, confidence: Confidence) -> List<Finding> {
   // An unknown counter in any formula is refused, before anything is computed.
   claim fails == any metric in metrics { names_unknown_counter(metric, export) }
   claim if fails { interval.compute never called }
+  claim if fails UnknownCounters { all } { all == unknown_counters(metrics, export) }
 
   // Every metric gets a finding, against its own band.
   claim if succeeds { result.size == metrics.size }
@@ -72,6 +82,13 @@ pub fn review(metrics: [Metric], export: Export, confidence: Confidence) -> List
   claim if succeeds {
     every i, metric in metrics {
       is_outcome_of(result[i].outcome, metric, export, sampling.z_score(confidence))
+    }
+  }
+
+  // No interval that sticks out of its band passes, and no interval that's inside it is held.
+  claim if succeeds {
+    every i, metric in metrics {
+      result[i].passes() == is_within_tolerance(metric, export, sampling.z_score(confidence))
     }
   }
 
@@ -128,6 +145,8 @@ fn empty_window(metric: Metric, export: Export) -> Window? {
 fn measure(metric: Metric, export: Export, z: F64) -> Outcome {
   claim (result is :no_data(:no_requests(_))) == has_empty_window(metric, export)
   claim is_outcome_of(result, metric, export, z)
+  claim (result is :measured(_, bounds) and metric.band.contains(bounds))
+    == is_within_tolerance(metric, export, z)
 
   if empty_window(metric, export) is some(window) { return :no_data(:no_requests(window)) }
   exact = interval.compute(metric.formula, export, z) catch reason {
@@ -135,5 +154,8 @@ fn measure(metric: Metric, export: Export, z: F64) -> Outcome {
   }
 
   estimate = BasisPoints.rounded(exact.estimate, :half_even)
-  :measured(estimate, tolerance.round_outward(exact.low, exact.high))
+  bounds = tolerance.round_outward(exact.low, exact.high)
+  proof fraction.order_is_transitive(exact.low, exact.estimate, exact.high)
+  proof tolerance.rounding_never_decides(bounds, exact.low, exact.high, metric.band)
+  :measured(estimate, bounds)
 }

@@ -67,9 +67,36 @@ pub fn Span.contains(self, bounds: Span) -> Bool {
   [bounds.low, bounds.high].all(bound => not @low.is_above(bound) and not bound.is_above(@high))
 }
 
+// Whether the band takes in all of an interval that hasn't been rounded.
+pub spec fn takes_in(band: Span, low: Fraction, high: Fraction) -> Bool {
+  opaque
+  is_at_most(band.low.count.value(), low) and is_at_least(band.high.count.value(), high)
+}
+
 // Rounding never lets an interval that sticks out of its band pass, however little it sticks out.
 pub proof fn rounding_never_helps(low: Fraction, high: Fraction, band: Span) {
   claim if band.contains(round_outward(low, high)) {
     is_at_most(band.low.count.value(), low) and is_at_least(band.high.count.value(), high)
   }
+}
+
+// Nor does it hold back an interval that's inside its band, however near the edge it is.
+pub proof fn rounding_never_decides(bounds: Span, low: Fraction, high: Fraction, band: Span) {
+  require is_rounded_outward(bounds, low, high), low.is_at_most(high)
+
+  claim band.contains(bounds) == takes_in(band, low, high)
+
+  points_keep_order(bounds.low.count.value(), band.low.count.value(), low)
+  points_keep_order(band.low.count.value(), bounds.low.count.value() + 1, low)
+  points_keep_order(bounds.low.count.value() + 1, band.low.count.value(), low)
+  points_keep_order(band.low.count.value(), bounds.low.count.value(), low)
+  points_keep_order(bounds.high.count.value(), band.high.count.value(), high)
+  points_keep_order(band.high.count.value(), bounds.high.count.value() - 1, high)
+  prove is_at_most(bounds.low.count.value(), high)
+  prove bounds.low.count.value() <= bounds.high.count.value()
+}
+
+proof fn points_keep_order(fewer: Int, more: Int, number: Fraction) {
+  claim if fewer <= more and is_at_most(more, number) { is_at_most(fewer, number) }
+  claim if fewer <= more and is_at_least(fewer, number) { is_at_least(more, number) }
 }
