@@ -1,9 +1,10 @@
 import cli
 import io
 import system
-import ./counters
+import ./counters { Export }
 import ./gate { Finding, UnknownCounters }
-import ./metrics
+import ./interval
+import ./metrics { Metric }
 import ./report
 import ./sampling { Confidence }
 
@@ -28,28 +29,42 @@ const exit_output_lost: u8 = 3
 type Refusal { messages: List<Text> }
 
 fn read_text(path: Path?, name: Str) -> Text {
+  claim before io.reader_or_stdin(opened) { opened == path }
+  claim if succeeds {
+    last io.Reader.read_all returned bytes and result.bytes == bytes
+  }
+
   bytes = io.reader_or_stdin(path).read_all() catch e { fail Refusal { messages: [e.unquoted()] } }
   bytes.into_text() else fail Refusal { messages: ["{name}: it isn't UTF-8 text"] }
 }
 
+fn read_metrics(file: cli.File) -> List<Metric> {
+  claim if succeeds {
+    any read_text(path, _) returned text {
+      path == file.path() and metrics.parse(text) returns parsed and identical(result, parsed)
+    }
+  }
+
+  name = file.text()
+  text = read_text(file.path(), name)
+  metrics.parse(text) catch problem { fail Refusal { messages: [problem.in_file(name)] } }
+}
+
+fn read_export(file: cli.FileOrDash) -> Export {
+  claim if succeeds {
+    any read_text(path, _) returned text {
+      path == file.path() and counters.parse(text) returns parsed and identical(result, parsed)
+    }
+  }
+
+  name = if file.path() is none { "standard input" } else { file.text() }
+  text = read_text(file.path(), name)
+  counters.parse(text) catch problem { fail Refusal { messages: [problem.in_file(name)] } }
+}
+
 fn review_files(options: Options) -> List<Finding> {
-  metrics_name = options.metrics.text()
-  metrics_text = read_text(options.metrics.path(), metrics_name)
-  all_metrics = metrics.parse(metrics_text) catch problem {
-    fail Refusal { messages: [problem.in_file(metrics_name)] }
-  }
-
-  export_name = if options.counters.path() is none {
-    "standard input"
-  } else {
-    options.counters.text()
-  }
-
-  export_text = read_text(options.counters.path(), export_name)
-  export = counters.parse(export_text) catch problem {
-    fail Refusal { messages: [problem.in_file(export_name)] }
-  }
-
+  all_metrics = read_metrics(options.metrics)
+  export = read_export(options.counters)
   gate.review(all_metrics, export, options.confidence) catch UnknownCounters { all } {
     fail Refusal {
       messages: all.map(
@@ -61,13 +76,46 @@ fn review_files(options: Options) -> List<Finding> {
 
 fn print_error(message: Str) { Log.line("canary-ratio: {system.unquoted_line(message)}") }
 
-fn run(options: Options) -> u8 {
-  // A script that sees exit code 0 may widen the rollout.
-  claim if result == 0 {
-    any gate.review(_, _, _) returned findings {
-      findings.size > 0 and every finding in findings { finding.passes() }
-    }
+spec fn deserves_to_pass(all: [Metric], export: Export, confidence: Confidence) -> Bool {
+  all.size > 0 and every metric in all {
+    gate.is_within_tolerance(metric, export, sampling.z_score(confidence))
   }
+}
+
+fn run(options: Options) -> u8 {
+  // Each input is read once, from the file that was named for it.
+  claim before read_metrics(file) {
+    identical(file, options.metrics) and read_metrics never called
+  }
+
+  claim before read_export(file) {
+    identical(file, options.counters) and read_export never called
+  }
+
+  // A script that sees exit code 0 may widen the rollout, and one that sees 1 has a reason not to.
+  claim if result == 0 or result == 1 {
+    last read_metrics returned all
+      and last read_export returned export
+      and (result == 0) == deserves_to_pass(all, export, options.confidence)
+  }
+
+  // The report is of those same inputs, and nothing else is printed.
+  claim if result == 0 or result == 1 {
+    last read_metrics returned all
+      and last read_export returned export
+      and gate.review(all, export, options.confidence) returns findings
+      and io.printed() == report.render(findings, options.confidence).bytes
+  }
+
+  // Input is refused only if it can't be read or names an unknown counter, and then nothing is
+  // computed.
+  claim (result == 2) == (read_metrics failed _ or read_export failed _ or gate.review failed _)
+  claim if result == 2 {
+    interval.compute never called and io.write_stdout never called
+  }
+
+  claim (result == 3) == (io.write_stdout failed _)
+  claim result <= 3
 
   findings = review_files(options) catch refusal {
     for message in refusal.messages { print_error(message) }
@@ -83,6 +131,12 @@ fn run(options: Options) -> u8 {
 }
 
 fn main() -> u8 {
+  claim before run(given) {
+    last cli.read<Options> returned options and identical(given, options)
+  }
+
+  claim cli.read<Options> failed _ or (last run returned code and result == code)
+
   options = cli.read<Options>("canary-ratio") catch e { return cli.report(e) }
   run(options)
 }
