@@ -24,6 +24,7 @@
 
 - A band whose ends aren't whole basis points, or are in the wrong order, is refused.
 - A metrics file with no metrics is refused, and so is a name that's used twice in either file.
+- Lines end with LF or CR LF. A lone CR between two lines is refused in either file.
 - A total may have a fraction or an exponent. One that's negative or not finite is refused.
 - The export's columns may come in any order, and extra columns are ignored.
 - A name in the metrics file has ASCII letters, digits, `_`, `.` and `:`, and its case matters.

@@ -17,6 +17,12 @@ pub fn parse(text: Str) -> List<Metric> {
   var metrics = List<Metric>(), names = Set<Text>()
   for index, content in text.trim_prefix("\u{feff}").lines() {
     line = index + 1
+
+    // An editor may show a lone CR as a new line, but a comment would run on over the metric there.
+    if content.trim_end().has('\r') {
+      fail Problem { line, message: "a CR isn't followed by an LF" }
+    }
+
     var input = scan.new(content, scan.Comments { line: "#" })
     if input.skip_to_token() is none { continue }
 

@@ -52,3 +52,10 @@ test refusal {
 test "a unit after the band isn't ignored" {
   expect refusal("m = 1 within 0 to 5%").starts_with("in:1: column 20: ")
 }
+
+test "a comment can't hide the next metric behind a lone CR" {
+  expect refusal("a = 1 within 0 to 1{each(" # ok", "")}\rb = 2 within 0 to 1\r")
+    == "in:1: a CR isn't followed by an LF"
+  expect refusal("a = 1 within 0 to 1\n# Next\rb = 2 within 0 to 1")
+    == "in:2: a CR isn't followed by an LF"
+}
