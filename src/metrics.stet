@@ -13,9 +13,21 @@ pub data Metric { name: Text, formula: Formula, band: Span }
 // Names and numbers are both read as whole words, so that 1e3 or 5ms is refused as one mistake.
 const word_bytes = ascii_set_where(c => c is 'a'..='z' | 'A'..='Z' | '0'..='9' | '_' | '.' | ':')
 
+spec fn defines_metric(line: Str) -> Bool {
+  line.trim_start().get(0) is some(first) and first != '#'
+}
+
 pub fn parse(text: Str) -> List<Metric> {
+  // No line is passed over, unless it's blank or a comment.
+  claim if succeeds {
+    result.size == text.trim_prefix("\u{feff}").lines().count(line => defines_metric(line))
+  }
+
   var metrics = List<Metric>(), names = Set<Text>()
-  for index, content in text.trim_prefix("\u{feff}").lines() {
+  lines = text.trim_prefix("\u{feff}").lines()
+  for index, content in lines {
+    invariant metrics.size == lines[..index].count(line => defines_metric(line))
+
     line = index + 1
 
     // An editor may show a lone CR as a new line, but a comment would run on over the metric there.
@@ -23,9 +35,10 @@ pub fn parse(text: Str) -> List<Metric> {
       fail Problem { line, message: "a CR isn't followed by an LF" }
     }
 
-    var input = scan.new(content, scan.Comments { line: "#" })
-    if input.skip_to_token() is none { continue }
+    rest = content.trim_start()
+    if rest.is_empty() or rest.starts_with("#") { continue }
 
+    var input = scan.new(content, scan.Comments { line: "#" })
     metric = parse_metric(edit input) catch e {
       fail match e {
         scan.ParseError(error) => Problem {

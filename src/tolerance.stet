@@ -29,6 +29,8 @@ pub fn BasisPoints.rounded(number: Fraction, rounding: Round) -> BasisPoints {
 
 // Returns none unless the number is a whole count of basis points.
 pub fn BasisPoints.exactly(number: Fraction) -> BasisPoints? {
+  claim if result is some(points) { number.equals(points.count.value(), 10_000) }
+
   span = round_outward(number, number)
   if span.low == span.high { span.low } else { none }
 }
