@@ -36,3 +36,35 @@ test "a malformed export is refused" {
   expect refusal("counter,canary,baseline\nrequests,5,\n")
     == "in: the baseline has no total for requests"
 }
+
+test "a number with a thousands separator isn't read as two totals" {
+  expect refusal("{start}errors,1,000,990\n")
+    == "in:3: a row has a different number of cells than the header"
+}
+
+test "a column that's named twice is refused" {
+  expect refusal("counter,canary,baseline,{each("canary", " canary")}\nrequests,1,2,3\n")
+    == "in:1: two columns have the same name"
+}
+
+test "the canary needs its requests too, and a lone CR doesn't end a row" {
+  expect refusal("counter,canary,baseline\nrequests,,5\n")
+    == "in: the canary has no total for requests"
+  expect refusal("{start}errors,1,2\rretries,3,4\n") == "in:3: a CR isn't followed by an LF"
+}
+
+fn cell_for(count: u32?) -> Text {
+  if count is some(number) { "{number}" } else { "" }
+}
+
+test "each total is read into its own counter and window" (rows: List<(u32?, u32?)>) {
+  var text = "baseline,note,counter,canary\n20,7,requests,10\n"
+  for i, (canary, baseline) in rows { text.add("{cell_for(baseline)},7,c{i},{cell_for(canary)}\n") }
+
+  export = parse(text)
+  for i, (canary, baseline) in rows {
+    expect total(export, :canary, "c{i}") == canary.map(count => F64(count))
+    expect total(export, :baseline, "c{i}") == baseline.map(count => F64(count))
+    expect total(export, :canary, "C{i}") is none
+  }
+}

@@ -52,3 +52,33 @@ test "each unknown counter is reported once for its metric, even if a window is 
     ],
   }
 }
+
+// With no errors in n requests, a true rate of 3 / n still has a 5% chance of showing none.
+test "seeing no errors never shows a rate below the rule of three" (more_requests: u16) {
+  requests = Int(more_requests) + 1
+  formula = each(
+    "canary.errors / canary.requests",
+    "baseline.errors / baseline.requests",
+    "canary.errors / canary.requests - baseline.errors / baseline.requests",
+  )
+
+  metric = "m = {requests} * ({formula}) within -1000 to 3"
+  finding = findings_for([metric], "requests,{requests},{requests} errors,0,0")[0]
+  expect finding.outcome is :measured(_, _) and not finding.passes()
+}
+
+test "zero requests give no data however the zero is written" {
+  rows = "requests,{each("0.0", "-0", "0e5", "1e-999")},1000 errors,0,1"
+  expect findings_for([canary_only], rows)[0].outcome == :no_data(:no_requests(:canary))
+}
+
+fn estimate_of(formula: Str) -> Text {
+  outcome = findings_for(["m = {formula} within 0 to 1"], "requests,3,3")[0].outcome
+  if outcome is :measured(estimate, _) { estimate.decimal() } else { "no data" }
+}
+
+test estimate_of {
+  "1 / canary.requests"  => "0.3333"
+  "2 / canary.requests"  => "0.6667"
+  "-2 / canary.requests" => "-0.6667"
+}

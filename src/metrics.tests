@@ -59,3 +59,72 @@ test "a comment can't hide the next metric behind a lone CR" {
   expect refusal("a = 1 within 0 to 1\n# Next\rb = 2 within 0 to 1")
     == "in:2: a CR isn't followed by an LF"
 }
+
+type Tree = number(u8) | counter(Window, u8) | minus(Tree) | pair(Tree, Operator, Tree)
+
+table symbol_and_rank(operator: Operator) -> (Str, Int) {
+  :add      => ("+", 1)
+  :subtract => ("-", 1)
+  :multiply => ("*", 2)
+  :divide   => ("/", 2)
+}
+
+// Writes only the parentheses that ordinary precedence needs.
+fn Tree.written(self, least_rank: Int = 1) -> Text {
+  match self {
+    :number(number) => "{number}.5"
+    :counter(window, id) => "{window.name}.c{id}"
+    :minus(operand) => "-{operand.written(3)}"
+    :pair(left, operator, right) => {
+      (symbol, rank) = symbol_and_rank(operator)
+      text = "{left.written(rank)} {symbol} {right.written(rank + 1)}"
+      if rank < least_rank { "({text})" } else { text }
+    }
+  }
+}
+
+fn Tree.in_postfix(self) -> Text {
+  match self {
+    :number(_) | :counter(_, _) => @written()
+    :minus(operand) => "0 {operand.in_postfix()} subtract"
+    :pair(left, operator, right) => "{left.in_postfix()} {right.in_postfix()} {operator.name}"
+  }
+}
+
+test "any formula is read with ordinary precedence" (tree: Tree) {
+  expect postfix(tree.written()) == tree.in_postfix()
+  expect postfix(tree.written().replace(" ", "")) == tree.in_postfix()
+}
+
+fn Tree.divisors(self) -> List<Tree> {
+  match self {
+    :number(_) | :counter(_, _) => []
+    :minus(operand) => operand.divisors()
+    :pair(left, :divide, right) => left.divisors() + right.divisors() + [right]
+    :pair(left, _, right) => left.divisors() + right.divisors()
+  }
+}
+
+fn Tree.formula(self) -> Formula { parse("m = {@written()} within 0 to 1")[0].formula }
+
+test "every divisor of any formula is found" (tree: Tree) {
+  expect expression.divisors(tree.formula()) == tree.divisors().map(divisor => divisor.formula())
+}
+
+fn in_units(points: Int) -> Text { (F64(points) / 10_000.0).to_fixed(4) }
+
+test "each metric keeps its own name, formula and band" (rows: List<(Tree, i32, u16)>) {
+  var text = "# Gate\n"
+  for i, (tree, low, width) in rows {
+    band = "{in_units(low)} to {in_units(Int(low) + Int(width))}"
+    text.add("  m{i} = {tree.written()} within {band} # why\r\n\t# Next\n\n")
+  }
+
+  metrics = parse("{text}last = 1 within 0 to 1")
+  expect metrics.size == rows.size + 1
+  for i, (tree, low, width) in rows {
+    expect metrics[i].name == "m{i}" and metrics[i].formula == tree.formula()
+    expect metrics[i].band.low.count.to_int() == Int(low)
+    expect metrics[i].band.high.count.to_int() == Int(low) + Int(width)
+  }
+}

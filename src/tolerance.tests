@@ -30,3 +30,8 @@ test "only a whole count of basis points is exact" {
   expect BasisPoints.exactly(exact("-0.00250"))?.decimal() == "-0.0025"
   expect BasisPoints.exactly(exact("0.00255")) is none
 }
+
+test "a bound is printed as the number that was judged" (points: i32) {
+  expect BasisPoints { count: Integer.from_int(points) }.decimal()
+    == (F64(points) / 10_000.0).to_fixed(4)
+}
