@@ -54,6 +54,27 @@ test "a small term isn't lost beside a large one" {
   expect bounds("{large} + {per_thousand} - {large}", rows) == bounds(per_thousand, rows)
 }
 
+const zero_counts = "requests,1000000000000,1 a,0,0 b,0,0 c,0,0 d,0,0 e,0,0 f,0,0 g,0,0 h,0,0"
+
+// Each count alone reaches z² = 3.841459, and n that move together each reach that over √n.
+test "a product of many counts that are zero still has room above it" {
+  product = "a b c d e f g h".words().map(name => "canary.{name}").join(" * ")
+  expect bounds(product, zero_counts) == "0.0000 11.5774"
+}
+
+test "the highest and lowest of several peaks are found, wherever they are" {
+  (highest, lowest) = (each(0..4), each(0..4))
+  if highest == lowest { return }
+
+  var formula = "0"
+  for i, (x, y) in [("a", "b"), ("c", "d"), ("e", "f"), ("g", "h")] {
+    weight = if i == highest { 2 } else if i == lowest { -2 } else { 1 }
+    formula.add(" + {weight} * canary.{x} * canary.{y}")
+  }
+
+  expect bounds(formula, zero_counts) == "-14.7569 14.7569"
+}
+
 test "a divisor that could be zero gives no interval" {
   formula = each(
     "canary.errors / baseline.timeouts",

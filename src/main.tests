@@ -68,7 +68,7 @@ test "a higher confidence widens the interval" with scenarios {
     expect result.stdout.contains("99.9999% interval")
     expect result.stdout.ends_with("HOLD: 1 of 3 metrics passed\n")
 
-    expect run_command("metrics counters --confidence {each("0.95", "100")}")
+    expect run_command("metrics counters --confidence {each("0.95", "49.9", "100")}")
       == refused(["--confidence: must be a percentage from 50 to below 100 (see --help)"])
   })
 }

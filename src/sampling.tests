@@ -1,3 +1,5 @@
+import math { tau }
+
 fn z_to_four_places(confidence: Confidence) -> Text { z_score(confidence).to_fixed(4) }
 
 test z_to_four_places {
@@ -5,6 +7,31 @@ test z_to_four_places {
   95.0    => "1.9600"
   99.0    => "2.5758"
   99.9999 => "4.8916"
+}
+
+// The chance that a normal variable is more than z from its mean, by the midpoint rule.
+fn chance_beyond(z: F64) -> F64 {
+  step = 0.001
+  var area = 0.0
+  for i in 0..10_000 {
+    x = z + (F64(i) + 0.5) * step
+    area += step * (-x * x / 2.0).exp()
+  }
+
+  2.0 * area / tau.sqrt()
+}
+
+fn expect_right_tails(confidence: Confidence) {
+  allowed = (100.0 - confidence) / 100.0
+  expect (chance_beyond(z_score(confidence)) - allowed).abs() <= allowed / 1e5
+}
+
+test "z leaves the right chance outside at every tenth of a percent" {
+  for tenths in 500..1000 { expect_right_tails(F64(tenths) / 10.0) }
+}
+
+test "z leaves the right chance outside however near to 100% the confidence is" {
+  for nines in 1..=14 { expect_right_tails(100.0 - F64(0.1).powi(nines)) }
 }
 
 fn limits(number: Uncertain) -> Text {
