@@ -50,6 +50,18 @@ pub fn Expression.exact_value(self, point: [Fraction]) -> Fraction? {
   pop_operand(edit stack)
 }
 
+// Returns the value at `to` less that at `from`, with only the answer rounded to a float. That's
+// none if it divides by zero or is too large.
+pub fn Expression.exact_change(self, from: [F64], to: [F64]) -> F64? {
+  (try @exact_at(to)).plus((try @exact_at(from)).negated()).to_float()
+}
+
+fn Expression.exact_at(self, point: [F64]) -> Fraction? {
+  var exact_point = List<Fraction>()
+  for number in point { exact_point.push(try Fraction.from_float(number)) }
+  @exact_value(exact_point)
+}
+
 // T is a plain float, or a dual number that carries a slope along.
 pub fn Expression.value<T: Float>(self, point: [T]) -> T {
   var stack = List<T>()

@@ -18,6 +18,9 @@ const max_step_halvings = 20
 // A climb ends when a step adds less than this share of all that the climb has gained.
 const negligible_gain = 1e-9
 
+// An exact slope is measured over this share of a variable's reach.
+const slope_step = 1e-6
+
 table Goal | sign: F64 {
   lowest   | -1.0
   highest  | 1.0
@@ -27,10 +30,11 @@ table Goal | sign: F64 {
 pub fn candidates(expression: Expression, variables: [Uncertain]) -> List<List<F64>> {
   observed = variables.map(variable => variable.observed)
   other_starts = fixed_directions(variables.size).map(direction => edge(variables, direction))
+  is_exact = floats_mislead(expression, variables, observed)
 
   var found = List<List<F64>>()
   for goal in Goal.all {
-    climber = Climber { expression, variables, goal }
+    climber = Climber { expression, variables, observed, goal, is_exact }
     linear_extreme = climber.steepest_edge(observed)
     var best = climber.climb(linear_extreme)
     for start in other_starts {
@@ -43,6 +47,17 @@ pub fn candidates(expression: Expression, variables: [Uncertain]) -> List<List<F
   }
 
   found
+}
+
+// Floats can lose a term beside a far larger one, or flush it to zero, and a climb would then see
+// flat ground. This tries one point, where the variables move unequally so that they don't cancel.
+fn floats_mislead(expression: Expression, variables: [Uncertain], observed: [F64]) -> Bool {
+  probe = edge(variables, List.filled_by(variables.size, i => F64(i + 1).sqrt()))
+  change = expression.exact_change(observed, probe) else fail Overflow {}
+  error = (expression.value(probe) - expression.value(observed) - change).abs()
+
+  // Exact climbs are slow, so they aren't worth it for an error that's far below a basis point.
+  error > max(change.abs() / 1e6, 1e-8)
 }
 
 // The gradient is zero for a square of equal counts, or a product of counts that are zero, and it
@@ -74,20 +89,42 @@ fn edge(variables: [Uncertain], direction: [F64]) -> List<F64> {
   })
 }
 
-type Climber { expression: read Expression, variables: [Uncertain], goal: Goal }
+type Climber {
+  expression: read Expression,
+  variables: [Uncertain],
+  observed: [F64],
+  goal: Goal,
+  is_exact: Bool,
+}
 
-// `height` is the expression's value, negated if the goal is the lowest.
+// An exact value is taken relative to the observed point, so that its float keeps the difference.
+fn Climber.value(self, point: [F64]) -> F64 {
+  if not @is_exact { return @expression.value(point) }
+  @expression.exact_change(@observed, point) else fail Overflow {}
+}
+
+fn Climber.gradient(self, point: [F64]) -> List<F64> {
+  if not @is_exact { return @expression.gradient(point) }
+  List.filled_by(point.size, i => {
+    var nearby = copy point
+    nearby[i] += @variables[i].up * slope_step
+    change = @expression.exact_change(point, nearby) else fail Overflow {}
+    change / (nearby[i] - point[i])
+  })
+}
+
+// `height` is the climber's value, negated if the goal is the lowest.
 type Position { point: List<F64>, height: F64 }
 
 fn Climber.position(self, take point: List<F64>) -> Position {
-  height = @goal.sign * @expression.value(point)
+  height = @goal.sign * @value(point)
   if not height.is_finite() { fail Overflow {} }
   Position { point, height }
 }
 
 // Returns the best plausible point for the expression's tangent at `point`.
 fn Climber.steepest_edge(self, point: [F64]) -> List<F64> {
-  gradient = @expression.gradient(point)
+  gradient = @gradient(point)
   direction = List.filled_by(gradient.size, i => {
     slope = @goal.sign * gradient[i]
     slope * reach(@variables[i], slope)

@@ -54,6 +54,27 @@ test "a small term isn't lost beside a large one" {
   expect bounds("{large} + {per_thousand} - {large}", rows) == bounds(per_thousand, rows)
 }
 
+test "nor is a curved term, or one that's too near to zero for a float on the way" {
+  rows = "requests,1000,1000 errors,3,2 zero,0,0"
+  term = each("canary.errors / baseline.errors", "canary.zero * baseline.zero", "canary.errors")
+  (large, small) = ("1{"0".repeat(200)}", "0.{"0".repeat(199)}1")
+  formula = each(
+    "1{"0".repeat(15)} + {term} - 1{"0".repeat(15)}",
+    "{large} + {term} - {large}",
+    "{term} * {small} * {small} * {large} * {large}",
+  )
+
+  expect bounds(formula, rows) == bounds(term, rows)
+}
+
+test "a divisor that floats see as flat can still reach zero" {
+  large = "1{"0".repeat(30)}"
+  expect interval_of(
+    "1 / ({large} + canary.zero * baseline.zero - {large} - 1)",
+    "requests,1000,1000 zero,0,0",
+  ) fails NoInterval.divisor_may_be_zero
+}
+
 const zero_counts = "requests,1000000000000,1 a,0,0 b,0,0 c,0,0 d,0,0 e,0,0 f,0,0 g,0,0 h,0,0"
 
 // Each count alone reaches z² = 3.841459, and n that move together each reach that over √n.
