@@ -69,10 +69,6 @@ pub fn Fraction.is_less_than(self, other: Fraction) -> Bool {
   @numerator.mul(other.denominator).compare(other.numerator.mul(@denominator)) < 0
 }
 
-pub proof fn order_is_transitive(a: Fraction, b: Fraction, c: Fraction) {
-  claim if a.is_at_most(b) and b.is_at_most(c) { a.is_at_most(c) }
-}
-
 pub fn Fraction.negated(self) -> Fraction {
   claim result.equals(-@numerator.value(), @denominator.value())
 

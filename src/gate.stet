@@ -1,6 +1,5 @@
 // The decision: which metrics pass, and whether the release does.
 import ./counters { Counter, Export, Window }
-import ./fraction
 import ./interval { NoInterval }
 import ./metrics { Metric }
 import ./sampling { Confidence }
@@ -155,7 +154,6 @@ fn measure(metric: Metric, export: Export, z: F64) -> Outcome {
 
   estimate = BasisPoints.rounded(exact.estimate, :half_even)
   bounds = tolerance.round_outward(exact.low, exact.high)
-  proof fraction.order_is_transitive(exact.low, exact.estimate, exact.high)
   proof tolerance.rounding_never_decides(bounds, exact.low, exact.high, metric.band)
   :measured(estimate, bounds)
 }

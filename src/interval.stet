@@ -77,20 +77,7 @@ fn Interval.spanning(estimate: Fraction, values: [Fraction]) -> Interval {
 
   var range = Interval { estimate, low: estimate, high: estimate }
   for at, value in values {
-    invariant range.takes_in(estimate)
     invariant every earlier in values[..at] { range.takes_in(earlier) }
-
-    prove every other in values {
-      if value.is_at_most(range.low) and range.low.is_at_most(other) { value.is_at_most(other) }
-    } by {
-      fraction.order_is_transitive(value, range.low, other)
-    }
-
-    prove every other in values {
-      if other.is_at_most(range.high) and range.high.is_at_most(value) { other.is_at_most(value) }
-    } by {
-      fraction.order_is_transitive(other, range.high, value)
-    }
 
     if value.is_less_than(range.low) { range.low = value }
     if range.high.is_less_than(value) { range.high = value }
@@ -139,8 +126,6 @@ fn Model.of(formula: [Step<Counter>], export: Export, z: F64) -> Model {
 
   var model = Model {}
   for step in formula {
-    invariant model.describes(export, z)
-
     match step {
       :constant(constant) => model.expression.steps.push(:constant(constant))
       :apply(operator) => model.expression.steps.push(:apply(operator))

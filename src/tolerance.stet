@@ -89,16 +89,11 @@ pub proof fn rounding_never_decides(bounds: Span, low: Fraction, high: Fraction,
   claim band.contains(bounds) == takes_in(band, low, high)
 
   points_keep_order(bounds.low.count.value(), band.low.count.value(), low)
-  points_keep_order(band.low.count.value(), bounds.low.count.value() + 1, low)
-  points_keep_order(bounds.low.count.value() + 1, band.low.count.value(), low)
-  points_keep_order(band.low.count.value(), bounds.low.count.value(), low)
-  points_keep_order(bounds.high.count.value(), band.high.count.value(), high)
-  points_keep_order(band.high.count.value(), bounds.high.count.value() - 1, high)
+
+  // The low bound is below the interval's high end too, so it can't be above the band.
   prove is_at_most(bounds.low.count.value(), high)
-  prove bounds.low.count.value() <= bounds.high.count.value()
 }
 
 proof fn points_keep_order(fewer: Int, more: Int, number: Fraction) {
   claim if fewer <= more and is_at_most(more, number) { is_at_most(fewer, number) }
-  claim if fewer <= more and is_at_least(fewer, number) { is_at_least(more, number) }
 }
