@@ -19,6 +19,8 @@
 4. A window with zero requests gives its metrics no data, never a pass.
 5. If I name a counter that the export lacks, I'm told which, and nothing is computed.
 6. Thin evidence gives a wide interval: no errors in ten requests doesn't show a low error rate.
+7. Every metric in my file is judged, by its own formula, on the windows that it names, and at the
+   confidence that I asked for.
 
 ## Other rules
 
