@@ -96,6 +96,19 @@ test "the highest and lowest of several peaks are found, wherever they are" {
   expect bounds(formula, zero_counts) == "-14.7569 14.7569"
 }
 
+// The gradient leads to a broad peak of 569.8259, where mostly the latencies have moved. A higher,
+// sharp one lies where the baseline's one error is near its low limit.
+const score = "500 * {latency_ratio} + {rate_ratio}"
+const score_rows = "requests,500,1000 ms,50000,100000 errors,5,1"
+
+test "a sharp peak beside a broad one is found" {
+  expect bounds(score, score_rows) == "455.2243 571.9515"
+}
+
+test "a divisor that reaches zero only on a sharp peak gives no interval" {
+  expect interval_of("1 / (571 - ({score}))", score_rows) fails NoInterval.divisor_may_be_zero
+}
+
 test "a divisor that could be zero gives no interval" {
   formula = each(
     "canary.errors / baseline.timeouts",
