@@ -1,5 +1,6 @@
 // Compares the gate's bounds with a slow model of README.md's method, which shares no code with it.
 import math { tau }
+import random
 import ./counters { Export, Window }
 import ./gate
 import ./metrics
@@ -81,10 +82,15 @@ fn outcome_of(formula: Str, export: Export, level: Level) -> gate.Outcome {
   )[0].outcome
 }
 
-fn expect_bounds(formula: Str, export: Export, level: Level, model: Limits) {
+fn bounds_of(formula: Str, export: Export, level: Level) -> (F64, F64) {
   :measured(_, bounds) = outcome_of(formula, export, level) else panic("{formula} has no data")
   low = bounds.low.decimal().to_float() else panic("a bound is a number")
   high = bounds.high.decimal().to_float() else panic("a bound is a number")
+  (low, high)
+}
+
+fn expect_bounds(formula: Str, export: Export, level: Level, model: Limits) {
+  (low, high) = bounds_of(formula, export, level)
 
   // This allows for rounding to a basis point, and for the gaps between the model's spokes.
   slack = 0.0001 + 1000.0 * (model.high - model.low) / 1e5
@@ -137,4 +143,40 @@ test "a divisor that gets within a millionth of its width of zero gives no data"
 
 test "the bounds are those of the plain model" (canary: Totals, baseline: Totals, level: Level) {
   expect_same_as_model(canary, baseline, level)
+}
+
+fn rate_of(count: Int, level: Level) -> Limits {
+  Totals { requests: 50_000, x: u16(count), spread: none }.rate(level.z)
+}
+
+// Chance could have moved any one term alone, so the sum's interval has to leave room for that.
+fn expect_room_for_each_term(edit rng: random.Rng, term_count: Int, level: Level) {
+  counts = [0, 0, 1, 1, 2, 3, 5, 50]
+  var formula = "0", rows = "counter,canary,baseline\nrequests,50000,50000\n"
+  var terms = List<Limits>()
+  for i in 0..term_count {
+    weight = (1 + rng.below(30)) * if rng.chance(0.5) { 1 } else { -1 }
+    (canary, baseline) = (counts[rng.below(8)], counts[2 + rng.below(6)])
+    formula.add(" + {weight} * (canary.x{i} / canary.requests)")
+    formula.add(" / (baseline.x{i} / baseline.requests)")
+    rows.add("x{i},{canary},{baseline}\n")
+    terms.push(
+      combined(rate_of(canary, level), rate_of(baseline, level), (a, b) => F64(weight) * a / b)
+    )
+  }
+
+  (low, high) = bounds_of(formula, counters.parse(rows), level)
+  estimate = terms.sum(term => term.observed)
+  slack = (high - low) / 1e6
+  for term in terms {
+    expect low - slack <= 1000.0 * (estimate - term.observed + term.low)
+    expect high + slack >= 1000.0 * (estimate - term.observed + term.high)
+  }
+}
+
+test "a weighted sum of ratios leaves room for the extremes of each one" {
+  term_count = each(2, 5, 12, 25)
+  level = each(Level.usual, Level.high, Level.highest)
+  var rng = random.new(term_count)
+  for _ in 0..12 { expect_room_for_each_term(edit rng, term_count, level) }
 }
