@@ -12,6 +12,7 @@ import ./sampling { Uncertain }
 pub type Overflow {}
 
 const scattered_starts = 8
+const max_lone_starts = 64  // A climb's cost grows as the square of the formula's size.
 const max_climbing_steps = 5000
 const max_step_halvings = 20
 
@@ -29,7 +30,7 @@ table Goal | sign: F64 {
 // Returns plausible points, among which are the lowest and the highest that were found.
 pub fn candidates(expression: Expression, variables: [Uncertain]) -> List<List<F64>> {
   observed = variables.map(variable => variable.observed)
-  other_starts = fixed_directions(variables.size).map(direction => edge(variables, direction))
+  directions = fixed_directions(variables.size)
   is_exact = floats_mislead(expression, variables, observed)
 
   var found = List<List<F64>>()
@@ -37,7 +38,7 @@ pub fn candidates(expression: Expression, variables: [Uncertain]) -> List<List<F
     climber = Climber { expression, variables, observed, goal, is_exact }
     linear_extreme = climber.steepest_edge(observed)
     var best = climber.climb(linear_extreme)
-    for start in other_starts {
+    for start in directions.map(direction => edge(variables, direction)) + climber.lone_starts() {
       summit = climber.climb(start)
       if summit.height > best.height { best = summit }
     }
@@ -120,6 +121,30 @@ fn Climber.position(self, take point: List<F64>) -> Position {
   height = @goal.sign * @value(point)
   if not height.is_finite() { fail Overflow {} }
   Position { point, height }
+}
+
+// One variable goes to a limit, and the others stay as they were observed.
+type LoneMove { index: Size, limit: F64 }
+
+fn Climber.point_after(self, move: LoneMove) -> List<F64> {
+  var point = copy @observed
+  point[move.index] = move.limit
+  point
+}
+
+// A small count in a divisor makes a sharp peak near its low limit, which a climb from anywhere
+// else can pass by. So climbs also start from the lone moves that get furthest toward the goal.
+fn Climber.lone_starts(self) -> List<List<F64>> {
+  var tried = List<(LoneMove, F64)>()
+  for index, variable in @variables {
+    for limit in [variable.observed - variable.down, variable.observed + variable.up] {
+      move = LoneMove { index, limit }
+      tried.push((move, @position(@point_after(move)).height))
+    }
+  }
+
+  tried.sort_by(((_, height)) => -height)
+  tried.first_items(max_lone_starts).map(((move, _)) => @point_after(move))
 }
 
 // Returns the best plausible point for the expression's tangent at `point`.

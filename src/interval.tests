@@ -105,6 +105,16 @@ test "a sharp peak beside a broad one is found" {
   expect bounds(score, score_rows) == "455.2243 571.9515"
 }
 
+test "so is one among more counters than the search has starts for" {
+  names = List.filled_by(100, i => "c{i}")
+  terms = names.map(name => "canary.{name} / canary.requests * 120000")
+  formula = "{terms.join(" + ")} + 4 / (baseline.errors / baseline.requests * 1000000)"
+  rows = "requests,1000000,1000000 errors,0,1 {names.map(name => "{name},50,0").join(" ")}"
+
+  // The broad peak, where the hundred terms move together, is 623.5296.
+  expect bounds(formula, rows).ends_with(" 624.5365")
+}
+
 test "a divisor that reaches zero only on a sharp peak gives no interval" {
   expect interval_of("1 / (571 - ({score}))", score_rows) fails NoInterval.divisor_may_be_zero
 }

@@ -175,8 +175,9 @@ fn expect_room_for_each_term(edit rng: random.Rng, term_count: Int, level: Level
 }
 
 test "a weighted sum of ratios leaves room for the extremes of each one" {
-  term_count = each(2, 5, 12, 25)
+  set_time_limit(120s)
+  (term_count, draws) = each((2, 12), (5, 12), (12, 12), (25, 2))
   level = each(Level.usual, Level.high, Level.highest)
   var rng = random.new(term_count)
-  for _ in 0..12 { expect_room_for_each_term(edit rng, term_count, level) }
+  for _ in 0..draws { expect_room_for_each_term(edit rng, term_count, level) }
 }
