@@ -1,3 +1,5 @@
+import extra/ucd/breaks
+
 fn postfix(formula: Str) -> Text {
   words = parse("m = {formula} within 0 to 1")[0].formula.map(step => match step {
     :constant(constant) => "{constant.nearest}"
@@ -63,6 +65,29 @@ test "a comment can't hide the next metric behind a lone CR" {
 test "nor behind a line separator that was pasted in" {
   expect refusal("a = 1 within 0 to 1 # ok\u{2028}b = 2 within 0 to 1")
     == "in:1: U+2028 looks like a line break, but only LF or CR LF ends a line"
+}
+
+// Whether Unicode's rules for laying out text start a new line after this character. The end of
+// the text always counts as one break.
+fn starts_new_line(char: Char) -> Bool {
+  breaks.line_segments("a{char}b").filter(segment => segment.break_kind is :mandatory).size > 1
+}
+
+fn expect_metrics_as_shown(char: Char) {
+  text = "a = 1 within 0 to 1 # ok{char}b = 2 within 0 to 1"
+  names = parse(text).map(metric => metric.name) catch _ {
+    expect starts_new_line(char)
+    return
+  }
+
+  expect names.join(" ") == if starts_new_line(char) { "a b" } else { "a" }
+}
+
+// This range has all of Unicode's control characters and separators.
+test "a comment never hides a line that a reader sees, and may hold any other character" {
+  for code in 0..0x3100 {
+    expect_metrics_as_shown(Char.of(u32(code)) else panic("it's a Char"))
+  }
 }
 
 type Tree = number(u8) | counter(Window, u8) | minus(Tree) | pair(Tree, Operator, Tree)
