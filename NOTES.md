@@ -26,7 +26,8 @@
 
 - A band whose ends aren't whole basis points, or are in the wrong order, is refused.
 - A metrics file with no metrics is refused, and so is a name that's used twice in either file.
-- Lines end with LF or CR LF. A lone CR between two lines is refused in either file.
+- Lines end with LF or CR LF. A lone CR between two lines is refused in either file. So is
+  any other line break that Unicode has, such as U+2028, inside a line of the metrics file.
 - A total may have a fraction or an exponent. One that's negative or not finite is refused.
 - The export's columns may come in any order, and extra columns are ignored.
 - A name in the metrics file has ASCII letters, digits, `_`, `.` and `:`, and its case matters.

@@ -29,11 +29,7 @@ pub fn parse(text: Str) -> List<Metric> {
     invariant metrics.size == lines[..index].count(line => defines_metric(line))
 
     line = index + 1
-
-    // An editor may show a lone CR as a new line, but a comment would run on over the metric there.
-    if content.trim_end().has('\r') {
-      fail Problem { line, message: "a CR isn't followed by an LF" }
-    }
+    refuse_inner_break(content, line)
 
     rest = content.trim_start()
     if rest.is_empty() or rest.starts_with("#") { continue }
@@ -59,6 +55,23 @@ pub fn parse(text: Str) -> List<Metric> {
 
   if metrics.is_empty() { fail Problem { message: "there are no metrics" } }
   metrics
+}
+
+// An editor may show any of these as a new line, but a comment would run on over the metric there.
+fn refuse_inner_break(content: Str, line: Int) {
+  if content.trim_end().has('\r') {
+    fail Problem { line, message: "a CR isn't followed by an LF" }
+  }
+
+  for char in content.trim().chars {
+    if char is '\u{b}' | '\u{c}' | '\u{85}' | '\u{2028}' | '\u{2029}' {
+      name = "U+{Int(char).hex(4).upper_ascii()}"
+      fail Problem {
+        line,
+        message: "{name} looks like a line break, but only LF or CR LF ends a line",
+      }
+    }
+  }
 }
 
 fn parse_metric(edit input: Scanner) -> Metric {
