@@ -67,6 +67,12 @@ test "nor is a curved term, or one that's too near to zero for a float on the wa
   expect bounds(formula, rows) == bounds(term, rows)
 }
 
+test "nor is one that decides the low bound, beside a term that only moves the high one" {
+  large = "1{"0".repeat(21)}"
+  formula = "{large} - canary.zero * baseline.zero - {large} + 10000000 * canary.errors"
+  expect bounds(formula, "requests,1000,1000 errors,0,0 zero,0,0") == "-7.3935 38492692.8806"
+}
+
 test "a divisor that floats see as flat can still reach zero" {
   large = "1{"0".repeat(30)}"
   expect interval_of(
