@@ -73,6 +73,27 @@ test "nor is one that decides the low bound, beside a term that only moves the h
   expect bounds(formula, "requests,1000,1000 errors,0,0 zero,0,0") == "-7.3935 38492692.8806"
 }
 
+fn expect_same_bound(found: Fraction, expected: Fraction, estimate: Fraction) {
+  distance = (float(expected) - float(estimate)).abs()
+  expect (float(found) - float(expected)).abs() <= distance / 1e5 + 1e-7
+}
+
+test "constants that cancel move neither bound, whatever else is in the formula" {
+  rows = "requests,1000,1000 errors,3,2 zero,0,0 other,0,0"
+  term = each("canary.errors / baseline.errors", "-canary.zero * baseline.zero")
+  rest = "{each("+", "-")} 1{"0".repeat(each(0, 7, 12))} * canary.other"
+  (large, huge, small) = ("1{"0".repeat(14)}", "1{"0".repeat(30)}", "0.{"0".repeat(169)}1")
+  disguised = each(
+    "{large} + {term} - {large}",
+    "{huge} + {term} - {huge}",
+    "{term} * {small} * {small} / {small} / {small}",
+  )
+
+  (found, plain) = (interval_of("{disguised} {rest}", rows), interval_of("{term} {rest}", rows))
+  expect_same_bound(found.low, plain.low, plain.estimate)
+  expect_same_bound(found.high, plain.high, plain.estimate)
+}
+
 test "a divisor that floats see as flat can still reach zero" {
   large = "1{"0".repeat(30)}"
   expect interval_of(
