@@ -30,36 +30,41 @@ table Goal | sign: F64 {
 // Returns plausible points, among which are the lowest and the highest that were found.
 pub fn candidates(expression: Expression, variables: [Uncertain]) -> List<List<F64>> {
   observed = variables.map(variable => variable.observed)
-  directions = fixed_directions(variables.size)
-  is_exact = floats_mislead(expression, variables, observed)
+  trial = try_floats(expression, variables, observed)
+  is_exact = trial.blurs(trial.change)
 
   var found = List<List<F64>>()
   for goal in Goal.all {
-    climber = Climber { expression, variables, observed, goal, is_exact }
-    linear_extreme = climber.steepest_edge(observed)
-    var best = climber.climb(linear_extreme)
-    for start in directions.map(direction => edge(variables, direction)) + climber.lone_starts() {
-      summit = climber.climb(start)
-      if summit.height > best.height { best = summit }
+    var climber = Climber { expression, variables, observed, goal, is_exact }
+    var best = climber.highest_summit()
+
+    // One bound can be far nearer than the other, and the floats have to be good enough for each.
+    if not is_exact and trial.blurs(expression.value(best.point) - expression.value(observed)) {
+      climber.is_exact = true
+      best = climber.highest_summit()
     }
 
     // Floats can lose a small term beside a large one, and then misjudge which summit is best.
-    found.append([linear_extreme, best.point])
+    found.append([climber.steepest_edge(observed), best.point])
   }
 
   found
 }
 
+// The exact change from the observed point to another, and how far floats are from it.
+type FloatTrial { change: F64, error: F64 }
+
 // Floats can lose a term beside a far larger one, or flush it to zero, and a climb would then see
 // flat ground. This tries one point, where the variables move unequally so that they don't cancel.
-fn floats_mislead(expression: Expression, variables: [Uncertain], observed: [F64]) -> Bool {
+fn try_floats(expression: Expression, variables: [Uncertain], observed: [F64]) -> FloatTrial {
   probe = edge(variables, List.filled_by(variables.size, i => F64(i + 1).sqrt()))
   change = expression.exact_change(observed, probe) else fail Overflow {}
   error = (expression.value(probe) - expression.value(observed) - change).abs()
-
-  // Exact climbs are slow, so they aren't worth it for an error that's far below a basis point.
-  error > max(change.abs() / 1e6, 1e-8)
+  FloatTrial { change, error }
 }
+
+// Exact climbs are slow, so they aren't worth it for an error that's far below a basis point.
+fn FloatTrial.blurs(self, distance: F64) -> Bool { @error > max(distance.abs() / 1e6, 1e-8) }
 
 // The gradient is zero for a square of equal counts, or a product of counts that are zero, and it
 // can lead to the lesser of two summits. So climbs start in these directions too.
@@ -156,6 +161,17 @@ fn Climber.steepest_edge(self, point: [F64]) -> List<F64> {
   })
 
   edge(@variables, direction)
+}
+
+fn Climber.highest_summit(self) -> Position {
+  scattered = fixed_directions(@variables.size).map(direction => edge(@variables, direction))
+  var best = @climb(@steepest_edge(@observed))
+  for start in scattered + @lone_starts() {
+    summit = @climb(start)
+    if summit.height > best.height { best = summit }
+  }
+
+  best
 }
 
 // This is the Frank-Wolfe method. The region is convex, so every step stays inside it.
