@@ -121,11 +121,53 @@ spec fn Model.reads(self, step: Step<Size>, source: Source) -> Bool {
   step is :variable(index) and @indexes.get(source) == index
 }
 
+// The three steps from `at` are this counter's total, times its own window's traffic factor.
+spec fn Model.has_counter_at(self, at: Int, counter: Counter, export: Export) -> Bool {
+  steps = @expression.steps
+  0 <= at
+    and at + 3 <= steps.size
+    and @reads(steps[at + 1], :traffic(counter.window))
+    and steps[at + 2] is :apply(:multiply)
+    and if counter.name == "requests" {
+      steps[at] is :constant(constant)
+        and export.totals.get(counter) is some(requests)
+        and identical(constant.nearest, requests)
+        and Fraction.from_float(requests) == constant.exact
+    } else {
+      @reads(steps[at], :at_same_traffic(counter))
+    }
+}
+
+spec fn Model.has_step_at(self, at: Int, step: Step<Counter>, export: Export) -> Bool {
+  steps = @expression.steps
+  0 <= at < steps.size and match step {
+    :constant(written) => steps[at] is :constant(constant) and identical(constant, written)
+    :apply(written) => steps[at] is :apply(operator) and operator == written
+    :variable(counter) => @has_counter_at(at, counter, export)
+  }
+}
+
+spec fn rewritten_size(formula: [Step<Counter>]) -> Int {
+  formula.sum(step => if step is :variable(_) { 3 } else { 1 })
+}
+
 fn Model.of(formula: [Step<Counter>], export: Export, z: F64) -> Model {
   claim if succeeds { result.describes(export, z) }
 
+  // It has the formula's own numbers, operators and counters, in their order, and nothing else.
+  claim if succeeds {
+    result.expression.steps.size == rewritten_size(formula) and every i, step in formula {
+      result.has_step_at(rewritten_size(formula[..i]), step, export)
+    }
+  }
+
   var model = Model {}
-  for step in formula {
+  for done, step in formula {
+    invariant model.expression.steps.size == rewritten_size(formula[..done])
+    invariant every i in 0..done {
+      model.has_step_at(rewritten_size(formula[..i]), formula[i], export)
+    }
+
     match step {
       :constant(constant) => model.expression.steps.push(:constant(constant))
       :apply(operator) => model.expression.steps.push(:apply(operator))
@@ -140,9 +182,14 @@ fn Model.of(formula: [Step<Counter>], export: Export, z: F64) -> Model {
 fn Model.add_counter(edit self, counter: Counter, export: Export, z: F64) {
   claim if succeeds and (old self).describes(export, z) { @describes(export, z) }
   claim if succeeds {
-    @expression.steps[(old @expression.steps).size..] is [total, factor, :apply(:multiply)]
-      and (counter.name == "requests" or @reads(total, :at_same_traffic(counter)))
-      and @reads(factor, :traffic(counter.window))
+    @expression.steps.size == (old @expression.steps).size + 3
+      and @has_counter_at((old @expression.steps).size, counter, export)
+  }
+
+  claim if succeeds {
+    every at: Int, step: Step<Counter> {
+      if (old self).has_step_at(at, step, export) { @has_step_at(at, step, export) }
+    }
   }
 
   requests = export.requests(counter.window)
