@@ -110,6 +110,12 @@ test "a product of many counts that are zero still has room above it" {
   expect bounds(product, zero_counts) == "0.0000 11.5774"
 }
 
+// This is flat wherever one count moves alone, and wherever they all move alike.
+test "so does a product of differences, which only a scattered start can climb" {
+  formula = "(canary.a - canary.b) * (canary.c - canary.d) * (canary.e - canary.f)"
+  expect bounds(formula, zero_counts) == "-10.9096 10.9096"
+}
+
 test "the highest and lowest of several peaks are found, wherever they are" {
   (highest, lowest) = (each(0..4), each(0..4))
   if highest == lowest { return }
