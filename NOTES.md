@@ -10,6 +10,18 @@
   name it. An empty canary gives no data to every metric, so that an idle canary is never widened.
 - **A basis point of what?** It's 0.0001 of the formula's value, whatever the formula's unit is.
 - **Which confidence?** The spec names none. It's 95%, two-sided, for each metric by itself.
+- **Should a sum of squares that looks wrong be refused?** Today one that only the other window has,
+  or that's too small to be possible, has no effect, and there's no warning. For 100,000 ms in 1,000
+  requests, that can make the mean's high bound 106 where it should be 566.
+- **Should a latency from very few requests have no data?** Its high bound is too low. At 95% it
+  should be exceeded 2.5% of the time, but that's 16% with one request, 5% with ten and 3% with a
+  hundred. At 99.9% with ten, it's 0.47% and not 0.05%.
+- **Should there be a way to say that counters overlap?** If the same 100 failures are both errors
+  and timeouts, their sum's high bound is 231 where it should be 243.
+- **Should an export have to end with a line break?** CSV doesn't require one, so a file that's cut
+  short in its last number is accepted. If 550 errors become 55, a bad release can pass.
+- **Should a counter's name be able to have a hyphen?** `canary.http-500` means `canary.http` minus
+  500. If the export has both `http` and `http-500`, there's no warning.
 
 ## Rules that must always hold
 
@@ -35,4 +47,5 @@
 - A metric whose numbers overflow a 64-bit float has no data.
 - A divisor "could be zero" if its interval gets within a millionth of its own width of zero.
 - The estimate is rounded to the nearest basis point, and plays no part in the verdict.
+- If `--confidence` is given twice, the last one applies.
 - The same input always gives the same interval.
