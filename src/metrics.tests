@@ -1,5 +1,3 @@
-import extra/ucd/breaks
-
 fn postfix(formula: Str) -> Text {
   words = parse("m = {formula} within 0 to 1")[0].formula.map(step => match step {
     :constant(constant) => "{constant.nearest}"
@@ -67,11 +65,8 @@ test "nor behind a line separator that was pasted in" {
     == "in:1: U+2028 looks like a line break, but only LF or CR LF ends a line"
 }
 
-// Whether Unicode's rules for laying out text start a new line after this character. The end of
-// the text always counts as one break.
-fn starts_new_line(char: Char) -> Bool {
-  breaks.line_segments("a{char}b").filter(segment => segment.break_kind is :mandatory).size > 1
-}
+// These are the mandatory breaks of Unicode's line breaking rules: UAX 14's BK, CR, LF and NL.
+fn starts_new_line(char: Char) -> Bool { Int(char) is 0x0a..=0x0d | 0x85 | 0x2028 | 0x2029 }
 
 fn expect_metrics_as_shown(char: Char) {
   text = "a = 1 within 0 to 1 # ok{char}b = 2 within 0 to 1"
