@@ -126,6 +126,19 @@ test "input that can't be used is refused, with its file and line" with scenario
   })
 }
 
+const cut_short = "it doesn't end with a line feed, so it may have been cut short"
+
+test "an export that lost its last digit is refused, from a file or standard input" with scenarios {
+  export = "counter,baseline,canary\nrequests,950000,50000\nerrors,990,55"
+  with_tool(() => {
+    write_file("metrics", "errors_per_1000 = 1000 * canary.errors / canary.requests within 0 to 2")
+    write_file("counters", export)
+    expect run_command("metrics -", input: export) == refused(["standard input: {cut_short}"])
+    expect run_command("metrics counters") == refused(["counters: {cut_short}"])
+    expect run_command("metrics -", input: "{export}0\n").exit_code == 1
+  })
+}
+
 test "a report that can't be written is never a pass" with scenarios {
   with_tool(() => {
     process = start_command("metrics counters")
