@@ -36,6 +36,9 @@ pub fn Export.squares(self, counter: Counter) -> Total? {
 
 // An empty cell means that the window lacks the counter, which isn't the same as a total of zero.
 pub fn parse(text: Str) -> Export {
+  // No total is taken from a line that didn't end.
+  claim if succeeds { text.ends_with("\n") }
+
   claim if succeeds {
     every window: Window { result.totals.has(Counter { window, name: "requests" }) }
   }

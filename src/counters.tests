@@ -68,3 +68,23 @@ test "each total is read into its own counter and window" (rows: List<(u32?, u32
     expect total(export, :canary, "C{i}") is none
   }
 }
+
+test "an export that's cut off anywhere never gives a wrong total" (rows: List<(u32?, u32?)>) {
+  line_end = each("\n", "\r\n")
+  var text = "counter,canary,baseline{line_end}requests,1500,2.5e10{line_end}"
+  for i, (canary, baseline) in rows {
+    text.add("c{i},{cell_for(canary)},{cell_for(baseline)}{line_end}")
+  }
+
+  whole = parse(text)
+  for size in 0..text.size {
+    part = parse(text[..size]) catch _ { continue }
+
+    // Whole rows may be missing, but each row that's there has both of its cells as they were.
+    for counter, _ in part.totals {
+      for window in Window.all {
+        expect total(part, window, counter.name) == total(whole, window, counter.name)
+      }
+    }
+  }
+}
