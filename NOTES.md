@@ -18,8 +18,6 @@
   hundred. At 99.9% with ten, it's 0.47% and not 0.05%.
 - **Should there be a way to say that counters overlap?** If the same 100 failures are both errors
   and timeouts, their sum's high bound is 231 where it should be 243.
-- **Should an export have to end with a line break?** CSV doesn't require one, so a file that's cut
-  short in its last number is accepted. If 550 errors become 55, a bad release can pass.
 - **Should a counter's name be able to have a hyphen?** `canary.http-500` means `canary.http` minus
   500. If the export has both `http` and `http-500`, there's no warning.
 
@@ -33,6 +31,7 @@
 6. Thin evidence gives a wide interval: no errors in ten requests doesn't show a low error rate.
 7. Every metric in my file is judged, by its own formula, on the windows that it names, and at the
    confidence that I asked for.
+8. An export that doesn't end its last line never passes a release.
 
 ## Other rules
 
@@ -40,6 +39,8 @@
 - A metrics file with no metrics is refused, and so is a name that's used twice in either file.
 - Lines end with LF or CR LF. A lone CR between two lines is refused in either file. So is
   any other line break that Unicode has, such as U+2028, inside a line of the metrics file.
+- An export with nothing in it is refused as one that may have been cut short. So is either file if
+  it ends in the middle of a character.
 - A total may have a fraction or an exponent. One that's negative or not finite is refused.
 - The export's columns may come in any order, and extra columns are ignored.
 - A name in the metrics file has ASCII letters, digits, `_`, `.` and `:`, and its case matters.

@@ -43,6 +43,11 @@ pub fn parse(text: Str) -> Export {
     every window: Window { result.totals.has(Counter { window, name: "requests" }) }
   }
 
+  // CSV allows a last line with no end, but its last number could have lost some digits.
+  if not text.ends_with("\n") {
+    fail Problem { message: "it doesn't end with a line feed, so it may have been cut short" }
+  }
+
   export = read_rows(text) catch csv.ParseError(e) {
     fail Problem { line: e.line, message: "{e.kind.message()}" }
   }

@@ -28,13 +28,18 @@ test "a total has to be a finite number of 0 or more" {
 }
 
 test "a malformed export is refused" {
-  expect refusal(each("", "name,canary,baseline\n"))
+  expect refusal(each("\n", "name,canary,baseline\n"))
     == "in:1: expected the columns counter, canary and baseline"
   expect refusal("{start}requests,,\n") == "in:3: requests is listed twice"
   expect refusal("{start},1,2\n") == "in:3: the counter has no name"
   expect refusal("{start}errors,1\n").starts_with("in:3: ")
   expect refusal("counter,canary,baseline\nrequests,5,\n")
     == "in: the baseline has no total for requests"
+}
+
+test "a cut is reported before whatever else it broke" {
+  expect refusal(each("", "counter,can", "{start}errors,1", "{start}errors,1,2\r", "{start} "))
+    == "in: it doesn't end with a line feed, so it may have been cut short"
 }
 
 test "a number with a thousands separator isn't read as two totals" {

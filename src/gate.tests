@@ -1,6 +1,6 @@
 // `rows` are the export's, with a space between them.
 fn findings_for(lines: [Text], rows: Str) -> List<Finding> {
-  export = counters.parse("counter,canary,baseline\n{rows.replace(" ", "\n")}")
+  export = counters.parse("counter,canary,baseline\n{rows.replace(" ", "\n")}\n")
   review(metrics.parse(lines.join("\n")), export, 95.0)
 }
 

@@ -35,7 +35,9 @@ fn read_text(path: Path?, name: Str) -> Text {
   }
 
   bytes = io.reader_or_stdin(path).read_all() catch e { fail Refusal { messages: [e.unquoted()] } }
-  bytes.into_text() else fail Refusal { messages: ["{name}: it isn't UTF-8 text"] }
+  ends_mid_character = bytes.trim_partial_char().size < bytes.size
+  hint = if ends_mid_character { ", and may have been cut short" } else { "" }
+  bytes.into_text() else fail Refusal { messages: ["{name}: it isn't UTF-8 text{hint}"] }
 }
 
 fn read_metrics(file: cli.File) -> List<Metric> {

@@ -45,7 +45,7 @@ test "a failed metric or one with no data holds the release" with scenarios {
 
     """
   with_tool(() => {
-    expect run_command("metrics -", input: "{header}requests,100,0\nerrors,0,0\nlatency_ms,900,0")
+    expect run_command("metrics -", input: "{header}requests,100,0\nerrors,0,0\nlatency_ms,900,0\n")
       == CommandResult { exit_code: 1, stdout: expected }
   })
 }
@@ -55,7 +55,7 @@ test "the report says why a formula has no interval" with scenarios {
     each(("0", "a divisor could be zero"), ("1e200", "the numbers are too large to compute with"))
   with_tool(() => {
     write_file("metrics", "m = canary.errors * canary.errors / canary.errors within 0 to 1")
-    result = run_command("metrics -", input: "{header}requests,100,100\nerrors,{errors},0")
+    result = run_command("metrics -", input: "{header}requests,100,100\nerrors,{errors},0\n")
     expect result.exit_code == 1
     expect result.stdout.ends_with("no data: {reason}\n\nHOLD: 0 of 1 metric passed\n")
   })
@@ -84,7 +84,7 @@ test "the confidence that's printed is the one that's applied" with scenarios {
 
   with_tool(() => {
     write_file("metrics", "m = 1000 * canary.errors / canary.requests within 0 to 18.41")
-    write_file("counters", "{header}requests,1000,1\nerrors,10,0")
+    write_file("counters", "{header}requests,1000,1\nerrors,10,0\n")
     result = run_command("metrics counters --confidence {percent}")
     expect result.stdout.contains("{percent}% interval") and result.stdout.contains(bounds)
     expect result.exit_code == exit_code
@@ -105,7 +105,7 @@ test "one failing metric holds the release, wherever it is in the file" with sce
 
 test "unknown counters are named, and no result is printed" with scenarios {
   with_tool(() => {
-    expect run_command("metrics -", input: "{header}requests,9,9\nerrors,0,\nlatency_ms,,5")
+    expect run_command("metrics -", input: "{header}requests,9,9\nerrors,0,\nlatency_ms,,5\n")
       == refused([
         "extra_errors: unknown counter baseline.errors",
         "latency_ratio: unknown counter canary.latency_ms",
@@ -118,7 +118,7 @@ test "input that can't be used is refused, with its file and line" with scenario
     expect run_command("metrics gone") == refused(["gone: no such file or folder"])
     expect run_command("metrics -", input: [0xff])
       == refused(["standard input: it isn't UTF-8 text"])
-    expect run_command("metrics -", input: "{header}requests,-1,1")
+    expect run_command("metrics -", input: "{header}requests,-1,1\n")
       == refused(["standard input:2: canary.requests isn't a number of 0 or more"])
 
     write_file("metrics", "")
@@ -136,6 +136,13 @@ test "an export that lost its last digit is refused, from a file or standard inp
     expect run_command("metrics -", input: export) == refused(["standard input: {cut_short}"])
     expect run_command("metrics counters") == refused(["counters: {cut_short}"])
     expect run_command("metrics -", input: "{export}0\n").exit_code == 1
+  })
+}
+
+test "so is one that was cut in the middle of a character" with scenarios {
+  with_tool(() => {
+    expect run_command("metrics -", input: concat([example_counters, "é".bytes[..1]]))
+      == refused(["standard input: it isn't UTF-8 text, and may have been cut short"])
   })
 }
 

@@ -101,7 +101,7 @@ fn expect_bounds(formula: Str, export: Export, level: Level, model: Limits) {
 fn expect_same_as_model(canary: Totals, baseline: Totals, level: Level) {
   export = counters.parse(
     "counter,canary,baseline\nrequests,{canary.requests},{baseline.requests}\n"
-      + "x,{canary.x},{baseline.x}\nx_squares,{canary.squares_cell()},{baseline.squares_cell()}"
+      + "x,{canary.x},{baseline.x}\nx_squares,{canary.squares_cell()},{baseline.squares_cell()}\n"
   )
 
   z = level.z

@@ -33,5 +33,9 @@ printf 'counter,canary,baseline\nrequests,50000,950000\n' > lacking
 expect_exit 2 "$PROGRAM" metrics lacking
 expect_text err 'unknown counter canary.errors'
 
+printf 'counter,canary,baseline\nrequests,50000,950000\nerrors,55,99' > partial
+expect_exit 2 "$PROGRAM" metrics - < partial
+expect_text err 'cut short'
+
 expect_exit 0 "$PROGRAM" --help
 expect_text out usage
