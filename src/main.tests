@@ -146,6 +146,45 @@ test "so is one that was cut in the middle of a character" with scenarios {
   })
 }
 
+const mean_ms = "mean_ms = canary.ms / canary.requests within 0 to 110"
+const latency_ratio = "latency_ratio = (canary.ms / canary.requests) / (baseline.ms / baseline.requests) within 0 to 1.5"
+
+test "a sum of squares that's one-sided or too small is refused" with scenarios {
+  missing = "canary.ms_squares is missing, though the baseline has it"
+  too_small = "baseline.ms_squares is too small to be possible for its total and requests"
+  totals = "{header}requests,1000,1000\nms,100000,100000\n"
+  with_tool(() => {
+    write_file("metrics", mean_ms)
+    expect run_command("metrics -", input: "{totals}ms_squares,,10000000000\n")
+      == refused([missing])
+
+    write_file("metrics", latency_ratio)
+    expect run_command("metrics -", input: "{totals}ms_squares,20000000,9899999\n")
+      == refused([too_small])
+
+    write_file("metrics", "{mean_ms}\n{latency_ratio}")
+    expect run_command("metrics -", input: "{totals}ms_squares,,5\n")
+      == refused([missing, too_small])
+  })
+}
+
+test "exactly 99% of the least is accepted, and squares that aren't used aren't checked"
+    with scenarios {
+  rows =
+    "requests,100,1000\nms,10000,100000\nms_squares,990000,5\nbytes,70000,700000\nbytes_squares,,1"
+  expected = """
+    metric   estimate  95% interval         tolerance           result
+    mean_ms  100.0000  82.2272 to 121.6143  0.0000 to 125.0000  pass
+
+    PASS: 1 of 1 metric passed
+
+    """
+  with_tool(() => {
+    write_file("metrics", "mean_ms = canary.ms / canary.requests within 0 to 125")
+    expect run_command("metrics -", input: "{header}{rows}\n") == CommandResult { stdout: expected }
+  })
+}
+
 test "a report that can't be written is never a pass" with scenarios {
   with_tool(() => {
     process = start_command("metrics counters")
