@@ -38,6 +38,10 @@ spec fn has_no_requests(window: Window, export: Export) -> Bool {
   export.totals.get(Counter { window, name: "requests" }) is some(requests) and requests == 0.0
 }
 
+spec fn has_squares(window: Window, name: Text, export: Export) -> Bool {
+  export.squares(Counter { window, name }) is not none
+}
+
 spec fn has_empty_window(metric: Metric, export: Export) -> Bool {
   opaque
   has_no_requests(:canary, export) or any step in metric.formula {
@@ -68,6 +72,20 @@ pub fn review(metrics: [Metric], export: Export, confidence: Confidence) -> List
   claim fails == any metric in metrics { names_unknown_counter(metric, export) }
   claim if fails { interval.compute never called }
   claim if fails UnknownCounters { all } { all == unknown_counters(metrics, export) }
+
+  // No counter is judged without its sum of squares if either window has one.
+  claim if succeeds {
+    every metric in metrics {
+      every step in metric.formula {
+        if step is :variable(Counter { window, name })
+            and name != "requests"
+            and not has_no_requests(window, export)
+            and (has_squares(:canary, name, export) or has_squares(:baseline, name, export)) {
+          has_squares(window, name, export)
+        }
+      }
+    }
+  }
 
   // Every metric gets a finding, against its own band.
   claim if succeeds { result.size == metrics.size }

@@ -82,3 +82,42 @@ test estimate_of {
   "2 / canary.requests"  => "0.6667"
   "-2 / canary.requests" => "-0.6667"
 }
+
+fn is_refused(counter: Str, rows: Str) -> Bool {
+  _ = findings_for(["m = {counter} within 0 to 1"], rows) catch _ { return true }
+  false
+}
+
+// The total is requests * mean, so the least sum of squares is requests * mean * mean. Each number
+// is written with an exponent, since a float can't hold most decimals exactly.
+test "a sum of squares is accepted from exactly 99% of the least, in any unit" (a: u8, b: u16) {
+  (requests, mean) = (Int(a) + 1, Int(b) + 1)
+  (exponent, excess) = (each(-150, -3, -1, 0, 9, 145), each(-1, 0, 1))
+  total = "{requests * mean}e{exponent}"
+  squares = "{99 * requests * mean * mean + excess}e{2 * exponent - 2}"
+  rows = "requests,{requests},{requests} x,{total},{total} x_squares,{squares},{squares}"
+  expect is_refused(each("canary.x", "baseline.x"), rows) == (excess < 0)
+}
+
+// These are for a total of 1,000 in 100 requests.
+table Squares | cell: Str {
+  absent      | ""
+  impossible  | "9000"
+  sound       | "20000"
+}
+
+test "only the squares of a named counter, in a named window that has requests, can refuse a run" {
+  (own, other) = (each(Squares.all), each(Squares.all))
+  (requests, other_requests) = (each(0, 100), each(0, 100))
+  (window, header) = each(("canary", "canary,baseline"), ("baseline", "baseline,canary"))
+  (named, squared) = (each("x", "y", "requests"), each("x", "requests"))
+  export = counters.parse(
+    "counter,{header}\nrequests,{requests},{other_requests}\nx,1000,1000\ny,1000,1000\n"
+      + "{squared}_squares,{own.cell},{other.cell}\n"
+  )
+
+  all = metrics.parse("first = 1 within 0 to 1\nm = 1 + {window}.{named} within 0 to 1")
+  is_broken = own == :impossible or (own == :absent and other != :absent)
+  is_checked = named == "x" and squared == "x" and requests > 0
+  expect (review(all, export, 95.0).is_empty() catch _ { true }) == (is_broken and is_checked)
+}
