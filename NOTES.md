@@ -10,9 +10,6 @@
   name it. An empty canary gives no data to every metric, so that an idle canary is never widened.
 - **A basis point of what?** It's 0.0001 of the formula's value, whatever the formula's unit is.
 - **Which confidence?** The spec names none. It's 95%, two-sided, for each metric by itself.
-- **Should a sum of squares that looks wrong be refused?** Today one that only the other window has,
-  or that's too small to be possible, has no effect, and there's no warning. For 100,000 ms in 1,000
-  requests, that can make the mean's high bound 106 where it should be 566.
 - **Should a latency from very few requests have no data?** Its high bound is too low. At 95% it
   should be exceeded 2.5% of the time, but that's 16% with one request, 5% with ten and 3% with a
   hundred. At 99.9% with ten, it's 0.47% and not 0.05%.
@@ -32,6 +29,8 @@
 7. Every metric in my file is judged, by its own formula, on the windows that it names, and at the
    confidence that I asked for.
 8. An export that doesn't end its last line never passes a release.
+9. Nor does one with a one-sided or impossibly small sum of squares for a counter that I name, in a
+   window that has requests.
 
 ## Other rules
 
@@ -42,6 +41,10 @@
 - An export with nothing in it is refused as one that may have been cut short. So is either file if
   it ends in the middle of a character.
 - A total may have a fraction or an exponent. One that's negative or not finite is refused.
+- Totals are read as 64-bit floats, which keep about 15 digits. A sum of squares that only falls
+  short of its 99% limit in later digits is accepted.
+- A broken sum of squares is named once, however many formulas need it. The other window's squares
+  make a missing one one-sided even if that window has no requests.
 - The export's columns may come in any order, and extra columns are ignored.
 - A name in the metrics file has ASCII letters, digits, `_`, `.` and `:`, and its case matters.
 - A formula that's nested about 1,000 deep is refused.

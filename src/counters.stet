@@ -6,6 +6,10 @@ pub const requests_name = "requests"
 
 pub type Window = canary | baseline
 
+pub fn Window.other(self) -> Window {
+  if self is :canary { :baseline } else { :canary }
+}
+
 // One window's counter, as a formula names it: canary.errors.
 pub data Counter { window: Window, name: Text }
 
@@ -16,6 +20,10 @@ pub type Total = F64 where it.is_finite() and it >= 0.0
 pub data Export { totals: Map<Counter, Total> }
 
 pub fn Export.has(self, counter: Counter) -> Bool { @totals.has(counter) }
+
+pub fn Export.total(self, counter: Counter) -> Total {
+  @totals.get(counter) else panic("unknown counters were refused")
+}
 
 pub fn Export.requests(self, window: Window) -> Total {
   claim identical(some(result), @totals.get(Counter { window, name: "requests" }))

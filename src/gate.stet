@@ -3,10 +3,15 @@ import ./counters { Counter, Export, Window }
 import ./interval { NoInterval }
 import ./metrics { Metric }
 import ./sampling { Confidence }
+import ./squares { Flaw }
 import ./tolerance { BasisPoints, Span, lies_within }
 
 pub data Unknown { metric: Text, counter: Counter }
 pub data UnknownCounters { all: List<Unknown> }
+
+// `counter` is the one that a formula names, and the flaw is in its sum of squares.
+pub data Broken { counter: Counter, flaw: Flaw }
+pub data BrokenSquares { all: List<Broken> }
 
 pub type NoData = no_requests(Window) | no_interval(NoInterval)
 pub type Outcome = measured(estimate: BasisPoints, bounds: Span) | no_data(NoData)
@@ -34,12 +39,25 @@ pub spec fn names_unknown_counter(metric: Metric, export: Export) -> Bool {
   }
 }
 
+spec fn names_broken_squares(metric: Metric, export: Export) -> Bool {
+  any step in metric.formula {
+    step is :variable(counter) and squares.flaw(counter, export) is not none
+  }
+}
+
 spec fn has_no_requests(window: Window, export: Export) -> Bool {
   export.totals.get(Counter { window, name: "requests" }) is some(requests) and requests == 0.0
 }
 
 spec fn has_squares(window: Window, name: Text, export: Export) -> Bool {
   export.squares(Counter { window, name }) is not none
+}
+
+spec fn lacks_own_squares(counter: Counter, export: Export) -> Bool {
+  counter.name != "requests"
+    and not has_no_requests(counter.window, export)
+    and (has_squares(:canary, counter.name, export) or has_squares(:baseline, counter.name, export))
+    and not has_squares(counter.window, counter.name, export)
 }
 
 spec fn has_empty_window(metric: Metric, export: Export) -> Bool {
@@ -68,21 +86,25 @@ pub spec fn is_within_tolerance(metric: Metric, export: Export, z: F64) -> Bool 
 }
 
 pub fn review(metrics: [Metric], export: Export, confidence: Confidence) -> List<Finding> {
-  // An unknown counter in any formula is refused, before anything is computed.
-  claim fails == any metric in metrics { names_unknown_counter(metric, export) }
+  // An unknown counter in any formula is refused, and failing that, a broken sum of squares is.
+  // Nothing else is, and nothing is computed first.
+  claim if any metric in metrics { names_unknown_counter(metric, export) } {
+    fails UnknownCounters
+  } else if any metric in metrics { names_broken_squares(metric, export) } {
+    fails BrokenSquares
+  } else {
+    succeeds
+  }
+
   claim if fails { interval.compute never called }
+  claim if fails BrokenSquares { all } { all == broken_squares(metrics, export) }
   claim if fails UnknownCounters { all } { all == unknown_counters(metrics, export) }
 
   // No counter is judged without its sum of squares if either window has one.
   claim if succeeds {
     every metric in metrics {
       every step in metric.formula {
-        if step is :variable(Counter { window, name })
-            and name != "requests"
-            and not has_no_requests(window, export)
-            and (has_squares(:canary, name, export) or has_squares(:baseline, name, export)) {
-          has_squares(window, name, export)
-        }
+        if step is :variable(counter) { not lacks_own_squares(counter, export) }
       }
     }
   }
@@ -119,6 +141,9 @@ pub fn review(metrics: [Metric], export: Export, confidence: Confidence) -> List
   unknown = unknown_counters(metrics, export)
   if not unknown.is_empty() { fail UnknownCounters { all: unknown } }
 
+  broken = broken_squares(metrics, export)
+  if not broken.is_empty() { fail BrokenSquares { all: broken } }
+
   z = sampling.z_score(confidence)
   metrics.map(metric => {
     Finding { name: metric.name, band: metric.band, outcome: measure(metric, export, z) }
@@ -142,6 +167,38 @@ fn unknown_counters(metrics: [Metric], export: Export) -> List<Unknown> {
     for step in metric.formula {
       if step is :variable(counter) and not export.has(counter) {
         found.push_unique(Unknown { metric: metric.name, counter })
+      }
+    }
+  }
+
+  found
+}
+
+fn broken_squares(metrics: [Metric], export: Export) -> List<Broken> {
+  // Every broken one that a formula needs is reported, and no sound one is.
+  claim every metric in metrics {
+    every step in metric.formula {
+      if step is :variable(counter) and squares.flaw(counter, export) is some(flaw) {
+        result.has(Broken { counter, flaw })
+      }
+    }
+  }
+
+  claim every metric in metrics {
+    every step in metric.formula {
+      if step is :variable(counter) and lacks_own_squares(counter, export) {
+        result.has(Broken { counter, flaw: :one_sided })
+      }
+    }
+  }
+
+  claim every broken in result { squares.flaw(broken.counter, export) == broken.flaw }
+
+  var found = List<Broken>()
+  for metric in metrics {
+    for step in metric.formula {
+      if step is :variable(counter) and squares.flaw(counter, export) is some(flaw) {
+        found.push_unique(Broken { counter, flaw })
       }
     }
   }

@@ -121,3 +121,8 @@ test "only the squares of a named counter, in a named window that has requests, 
   is_checked = named == "x" and squared == "x" and requests > 0
   expect (review(all, export, 95.0).is_empty() catch _ { true }) == (is_broken and is_checked)
 }
+
+test "unknown counters are refused before any squares are checked" {
+  rows = "requests,100,100 errors,9, errors_squares,0,"
+  expect findings_for([canary_only, baseline_only], rows) fails UnknownCounters { .. }
+}

@@ -196,7 +196,7 @@ fn Model.add_counter(edit self, counter: Counter, export: Export, z: F64) {
   if counter.name == requests_name {
     @expression.steps.push(:constant(Constant { exact: exact(requests), nearest: requests }))
   } else {
-    total = export.totals.get(counter) else panic("unknown counters were refused")
+    total = export.total(counter)
     variable = sampling.at_same_traffic(total, requests, z, export.squares(counter))
     @add_variable(:at_same_traffic(counter), variable)
   }

@@ -2,7 +2,7 @@ import cli
 import io
 import system
 import ./counters { Export }
-import ./gate { Finding, UnknownCounters }
+import ./gate { Broken, BrokenSquares, Finding, Unknown, UnknownCounters }
 import ./interval
 import ./metrics { Metric }
 import ./report
@@ -67,12 +67,25 @@ fn read_export(file: cli.FileOrDash) -> Export {
 fn review_files(options: Options) -> List<Finding> {
   all_metrics = read_metrics(options.metrics)
   export = read_export(options.counters)
-  gate.review(all_metrics, export, options.confidence) catch UnknownCounters { all } {
-    fail Refusal {
-      messages: all.map(
-        unknown => "{unknown.metric}: unknown counter {unknown.counter.full_name()}"
-      ),
+  gate.review(all_metrics, export, options.confidence) catch e {
+    messages = match e {
+      UnknownCounters { all } => all.map(unknown => explain_unknown(unknown))
+      BrokenSquares { all } => all.map(broken => explain_broken(broken))
     }
+
+    fail Refusal { messages }
+  }
+}
+
+fn explain_unknown(unknown: Unknown) -> Text {
+  "{unknown.metric}: unknown counter {unknown.counter.full_name()}"
+}
+
+fn explain_broken(broken: Broken) -> Text {
+  name = "{broken.counter.full_name()}_squares"
+  match broken.flaw {
+    :one_sided => "{name} is missing, though the {broken.counter.window.other().name} has it"
+    :too_small => "{name} is too small to be possible for its total and requests"
   }
 }
 
@@ -109,8 +122,8 @@ fn run(options: Options) -> u8 {
       and io.printed() == report.render(findings, options.confidence).bytes
   }
 
-  // Input is refused only if it can't be read or names an unknown counter, and then nothing is
-  // computed.
+  // Input is refused only if it can't be read, names an unknown counter or has a broken sum of
+  // squares, and then nothing is computed.
   claim (result == 2) == (read_metrics failed _ or read_export failed _ or gate.review failed _)
   claim if result == 2 {
     interval.compute never called and io.write_stdout never called

@@ -24,6 +24,31 @@ fn Totals.squares_cell(self) -> Text {
   if @spread is some(spread) { "{Int(spread) * Int(@x)}" } else { "" }
 }
 
+fn Totals.has_broken_squares(self, other: Totals) -> Bool {
+  spread = @spread else return other.spread is not none
+  100 * Int(spread) * Int(@x) * @requests < 99 * Int(@x) * Int(@x)
+}
+
+// Returns totals like these, which are never refused beside others of the kind.
+fn Totals.made_sound(self) -> Totals {
+  Totals { ..self, spread: max(@spread else 0, u16(Int(@x).ceil_div(@requests))) }
+}
+
+data Windows { canary: Totals, baseline: Totals }
+
+fn Windows.export(self) -> Export {
+  counters.parse(
+    "counter,canary,baseline\nrequests,{@canary.requests},{@baseline.requests}\n"
+      + "x,{@canary.x},{@baseline.x}\n"
+      + "x_squares,{@canary.squares_cell()},{@baseline.squares_cell()}\n"
+  )
+}
+
+fn Windows.refuses(self, formula: Str) -> Bool {
+  (formula.contains("canary.x") and @canary.has_broken_squares(@baseline))
+    or (formula.contains("baseline.x") and @baseline.has_broken_squares(@canary))
+}
+
 data Limits { low: F64, observed: F64, high: F64 }
 
 // Finds by bisection the mean from which `count` is z standard deviations away.
@@ -89,6 +114,18 @@ fn bounds_of(formula: Str, export: Export, level: Level) -> (F64, F64) {
   (low, high)
 }
 
+// `model` is none if the formula has a divisor that could be zero.
+fn expect_outcome(formula: Str, windows: Windows, level: Level, model: Limits?) {
+  export = windows.export()
+  if windows.refuses(formula) {
+    expect outcome_of(formula, export, level) fails gate.BrokenSquares { .. }
+  } else if model is some(limits) {
+    expect_bounds(formula, export, level, limits)
+  } else {
+    expect outcome_of(formula, export, level) == :no_data(:no_interval(:divisor_may_be_zero))
+  }
+}
+
 fn expect_bounds(formula: Str, export: Export, level: Level, model: Limits) {
   (low, high) = bounds_of(formula, export, level)
 
@@ -99,37 +136,38 @@ fn expect_bounds(formula: Str, export: Export, level: Level, model: Limits) {
 }
 
 fn expect_same_as_model(canary: Totals, baseline: Totals, level: Level) {
-  export = counters.parse(
-    "counter,canary,baseline\nrequests,{canary.requests},{baseline.requests}\n"
-      + "x,{canary.x},{baseline.x}\nx_squares,{canary.squares_cell()},{baseline.squares_cell()}\n"
-  )
-
+  windows = Windows { canary, baseline }
   z = level.z
   for (window, totals) in [(Window.canary, canary), (Window.baseline, baseline)] {
     (x, requests) = ("{window.name}.x", "{window.name}.requests")
-    expect_bounds(requests, export, level, totals.traffic(z))
-    expect_bounds("{x} / {requests}", export, level, totals.rate(z))
-    expect_bounds(x, export, level, combined(totals.rate(z), totals.traffic(z), (a, b) => a * b))
+    expect_outcome(requests, windows, level, totals.traffic(z))
+    expect_outcome("{x} / {requests}", windows, level, totals.rate(z))
+    expect_outcome(x, windows, level, combined(totals.rate(z), totals.traffic(z), (a, b) => a * b))
   }
 
   share = combined(canary.traffic(z), baseline.traffic(z), (a, b) => a / b)
-  expect_bounds("canary.requests / baseline.requests", export, level, share)
+  expect_outcome("canary.requests / baseline.requests", windows, level, share)
 
   (canary_rate, baseline_rate) = ("canary.x / canary.requests", "baseline.x / baseline.requests")
   gap = combined(canary.rate(z), baseline.rate(z), (a, b) => a - b)
-  expect_bounds("{canary_rate} - {baseline_rate}", export, level, gap)
+  expect_outcome("{canary_rate} - {baseline_rate}", windows, level, gap)
 
   ratio = "{canary_rate} / ({baseline_rate} + 0.01)"
   divisor = baseline.rate(z)
   if divisor.low + 0.01 <= (divisor.high - divisor.low) / 1e6 {
-    expect outcome_of(ratio, export, level) == :no_data(:no_interval(:divisor_may_be_zero))
+    expect_outcome(ratio, windows, level, none)
   } else {
-    expect_bounds(ratio, export, level, combined(canary.rate(z), divisor, (a, b) => a / (b + 0.01)))
+    expect_outcome(
+      ratio,
+      windows,
+      level,
+      combined(canary.rate(z), divisor, (a, b) => a / (b + 0.01)),
+    )
   }
 }
 
 test "each window has its own traffic and its own sum of squares, at every confidence" {
-  busy = Totals { requests: 9000, x: 40, spread: none }
+  busy = Totals { requests: 9000, x: 40, spread: 1 }
   thin = Totals { requests: 30, x: 3000, spread: 900 }
   (canary, baseline) = each((busy, thin), (thin, busy))
   expect_same_as_model(canary, baseline, each(Level.all))
@@ -138,11 +176,16 @@ test "each window has its own traffic and its own sum of squares, at every confi
 test "a divisor that gets within a millionth of its width of zero gives no data" {
   // The rate reaches about 15 times the spread, so the divisor's 0.01 is a millionth of it at 660.
   baseline = Totals { requests: 1, x: 1, spread: u16(each(640, 669)) }
-  expect_same_as_model(Totals { requests: 1, x: 0, spread: none }, baseline, :highest)
+  expect_same_as_model(Totals { requests: 1, x: 0, spread: 0 }, baseline, :highest)
 }
 
 test "the bounds are those of the plain model" (canary: Totals, baseline: Totals, level: Level) {
   expect_same_as_model(canary, baseline, level)
+}
+
+// Many of the windows that are drawn above get no interval.
+test "so are those of windows that are sound" (canary: Totals, baseline: Totals, level: Level) {
+  expect_same_as_model(canary.made_sound(), baseline.made_sound(), level)
 }
 
 fn rate_of(count: Int, level: Level) -> Limits {
