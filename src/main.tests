@@ -185,6 +185,50 @@ test "exactly 99% of the least is accepted, and squares that aren't used aren't 
   })
 }
 
+test "a latency from one request has no data, and an empty window is reported first"
+    with scenarios {
+  expected = """
+    metric         estimate  95% interval  tolerance           result
+    mean_ms               -  -             0.0000 to 110.0000  no data: the canary has too few requests
+    latency_ratio         -  -             0.0000 to 1.5000    no data: the baseline has no requests
+
+    HOLD: 0 of 2 metrics passed
+
+    """
+  with_tool(() => {
+    write_file("metrics", "{mean_ms}\n{latency_ratio}\n")
+    expect run_command("metrics -", input: "{header}requests,1,0\nms,15,0\nms_squares,225,\n")
+      == CommandResult { exit_code: 1, stdout: expected }
+  })
+}
+
+test "on fewer than 100 requests, only totals that are no larger than them are judged"
+    with scenarios {
+  lines = [
+    mean_ms,
+    "baseline_ms = baseline.ms / baseline.requests within 0 to 110",
+    latency_ratio,
+    "error_rate = canary.errors / canary.requests within 0 to 0.05",
+    "retry_rate = baseline.retries / baseline.requests within 0 to 2",
+  ]
+  expected = """
+    metric         estimate  95% interval      tolerance           result
+    mean_ms               -  -                 0.0000 to 110.0000  no data: the canary has too few requests
+    baseline_ms           -  -                 0.0000 to 110.0000  no data: the baseline has too few requests
+    latency_ratio         -  -                 0.0000 to 1.5000    no data: the canary has too few requests
+    error_rate       0.0000  0.0000 to 0.0389  0.0000 to 0.0500    pass
+    retry_rate       1.0000  0.5431 to 1.8410  0.0000 to 2.0000    pass
+
+    HOLD: 2 of 5 metrics passed
+
+    """
+  with_tool(() => {
+    write_file("metrics", lines.join("\n"))
+    write_file("counters", "{header}requests,99,10\nms,4950,500\nerrors,0,0\nretries,0,10\n")
+    expect run_command("metrics counters") == CommandResult { exit_code: 1, stdout: expected }
+  })
+}
+
 test "a report that can't be written is never a pass" with scenarios {
   with_tool(() => {
     process = start_command("metrics counters")
