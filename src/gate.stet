@@ -67,6 +67,13 @@ spec fn has_empty_window(metric: Metric, export: Export) -> Bool {
   }
 }
 
+spec fn is_thin(counter: Counter, export: Export) -> Bool {
+  export.totals.get(Counter { ..counter, name: "requests" }) is some(requests)
+    and export.totals.get(counter) is some(total)
+    and total > requests
+    and requests < 100.0
+}
+
 // The outcome is this formula's own interval over this export, rounded outward, if it has one.
 spec fn is_outcome_of(outcome: Outcome, metric: Metric, export: Export, z: F64) -> Bool {
   if has_empty_window(metric, export) {
@@ -135,6 +142,15 @@ pub fn review(metrics: [Metric], export: Export, confidence: Confidence) -> List
   claim if succeeds {
     every i, metric in metrics {
       if has_empty_window(metric, export) { result[i].outcome is :no_data(:no_requests(_)) }
+    }
+  }
+
+  // Nor on a total that's larger than its window's requests, if those are fewer than 100.
+  claim if succeeds {
+    every i, metric in metrics {
+      every step in metric.formula {
+        if step is :variable(counter) and is_thin(counter, export) { not result[i].passes() }
+      }
     }
   }
 

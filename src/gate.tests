@@ -126,3 +126,18 @@ test "unknown counters are refused before any squares are checked" {
   rows = "requests,100,100 errors,9, errors_squares,0,"
   expect findings_for([canary_only, baseline_only], rows) fails UnknownCounters { .. }
 }
+
+test "a total passes the widest band unless it's larger than its requests, and they're below 100" {
+  (requests, other_requests) = (each(0.5, 1.0, 10.0, 99.0, 99.5, 100.0, 101.0), each(1, 1000))
+  total = each(0.0, requests, requests + 0.25, requests * 50.0)
+  (window, header) = each(("canary", "canary,baseline"), ("baseline", "baseline,canary"))
+  squares_row = each("", "x_squares,{total * total * 3.0},0\n")
+  export = counters.parse(
+    "counter,{header}\nrequests,{requests},{other_requests}\nx,{total},5000\nunused,5000,5000\n"
+      + squares_row
+  )
+
+  formula = each("{window}.x", "1 + 0 * {window}.x / {window}.requests")
+  findings = review(metrics.parse("m = {formula} within 0 to 1000000000"), export, 95.0)
+  expect release_passes(findings) == (total <= requests or requests >= 100.0)
+}
