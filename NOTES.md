@@ -10,9 +10,6 @@
   name it. An empty canary gives no data to every metric, so that an idle canary is never widened.
 - **A basis point of what?** It's 0.0001 of the formula's value, whatever the formula's unit is.
 - **Which confidence?** The spec names none. It's 95%, two-sided, for each metric by itself.
-- **Should a latency from very few requests have no data?** Its high bound is too low. At 95% it
-  should be exceeded 2.5% of the time, but that's 16% with one request, 5% with ten and 3% with a
-  hundred. At 99.9% with ten, it's 0.47% and not 0.05%.
 - **Should there be a way to say that counters overlap?** If the same 100 failures are both errors
   and timeouts, their sum's high bound is 231 where it should be 243.
 - **Should a counter's name be able to have a hyphen?** `canary.http-500` means `canary.http` minus
@@ -31,6 +28,7 @@
 8. An export that doesn't end its last line never passes a release.
 9. Nor does one with a one-sided or impossibly small sum of squares for a counter that I name, in a
    window that has requests.
+10. A total that's larger than its window's requests never passes a metric on fewer than 100 requests.
 
 ## Other rules
 
@@ -48,6 +46,8 @@
 - The export's columns may come in any order, and extra columns are ignored.
 - A name in the metrics file has ASCII letters, digits, `_`, `.` and `:`, and its case matters.
 - A formula that's nested about 1,000 deep is refused.
+- Of the reasons for no data, a window with no requests is reported first, then one with too few, and
+  then a divisor. If both windows have the same reason, the canary is named.
 - A metric whose numbers overflow a 64-bit float has no data.
 - A divisor "could be zero" if its interval gets within a millionth of its own width of zero.
 - The estimate is rounded to the nearest basis point, and plays no part in the verdict.

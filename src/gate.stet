@@ -6,6 +6,9 @@ import ./sampling { Confidence }
 import ./squares { Flaw }
 import ./tolerance { BasisPoints, Span, lies_within }
 
+// With fewer, the high bound of a total such as a latency sum is much too low.
+const min_requests_for_sums = 100.0
+
 pub data Unknown { metric: Text, counter: Counter }
 pub data UnknownCounters { all: List<Unknown> }
 
@@ -13,7 +16,7 @@ pub data UnknownCounters { all: List<Unknown> }
 pub data Broken { counter: Counter, flaw: Flaw }
 pub data BrokenSquares { all: List<Broken> }
 
-pub type NoData = no_requests(Window) | no_interval(NoInterval)
+pub type NoData = no_requests(Window) | too_few_requests(Window) | no_interval(NoInterval)
 pub type Outcome = measured(estimate: BasisPoints, bounds: Span) | no_data(NoData)
 
 pub data Finding { name: Text, band: Span, outcome: Outcome }
@@ -74,10 +77,21 @@ spec fn is_thin(counter: Counter, export: Export) -> Bool {
     and requests < 100.0
 }
 
+spec fn has_too_few_requests(window: Window, metric: Metric, export: Export) -> Bool {
+  opaque
+  any step in metric.formula {
+    step is :variable(counter) and counter.window == window and is_thin(counter, export)
+  }
+}
+
 // The outcome is this formula's own interval over this export, rounded outward, if it has one.
 spec fn is_outcome_of(outcome: Outcome, metric: Metric, export: Export, z: F64) -> Bool {
   if has_empty_window(metric, export) {
     outcome is :no_data(:no_requests(window)) and has_no_requests(window, export)
+  } else if has_too_few_requests(:canary, metric, export) {
+    outcome is :no_data(:too_few_requests(:canary))
+  } else if has_too_few_requests(:baseline, metric, export) {
+    outcome is :no_data(:too_few_requests(:baseline))
   } else if interval.compute(metric.formula, export, z) returns exact {
     outcome is :measured(_, bounds) and tolerance.is_rounded_outward(bounds, exact.low, exact.high)
   } else {
@@ -88,6 +102,8 @@ spec fn is_outcome_of(outcome: Outcome, metric: Metric, export: Export, z: F64) 
 // What a pass promises, in terms of the inputs and the interval before it's rounded.
 pub spec fn is_within_tolerance(metric: Metric, export: Export, z: F64) -> Bool {
   not has_empty_window(metric, export)
+    and not has_too_few_requests(:canary, metric, export)
+    and not has_too_few_requests(:baseline, metric, export)
     and interval.compute(metric.formula, export, z) returns exact
     and tolerance.takes_in(metric.band, exact.low, exact.high)
 }
@@ -232,6 +248,15 @@ fn empty_window(metric: Metric, export: Export) -> Window? {
   if reads_baseline and export.requests(:baseline) == 0.0 { :baseline } else { none }
 }
 
+fn is_thin_window(window: Window, metric: Metric, export: Export) -> Bool {
+  claim result == has_too_few_requests(window, metric, export)
+
+  requests = export.requests(window)
+  requests < min_requests_for_sums and metric.formula.any(step => {
+    step is :variable(counter) and counter.window == window and export.total(counter) > requests
+  })
+}
+
 fn measure(metric: Metric, export: Export, z: F64) -> Outcome {
   claim (result is :no_data(:no_requests(_))) == has_empty_window(metric, export)
   claim is_outcome_of(result, metric, export, z)
@@ -239,6 +264,10 @@ fn measure(metric: Metric, export: Export, z: F64) -> Outcome {
     == is_within_tolerance(metric, export, z)
 
   if empty_window(metric, export) is some(window) { return :no_data(:no_requests(window)) }
+  for window in [Window.canary, :baseline] {
+    if is_thin_window(window, metric, export) { return :no_data(:too_few_requests(window)) }
+  }
+
   exact = interval.compute(metric.formula, export, z) catch reason {
     return :no_data(:no_interval(reason))
   }

@@ -141,3 +141,13 @@ test "a total passes the widest band unless it's larger than its requests, and t
   findings = review(metrics.parse("m = {formula} within 0 to 1000000000"), export, 95.0)
   expect release_passes(findings) == (total <= requests or requests >= 100.0)
 }
+
+fn outcome_with_few_requests(formula: Str) -> Outcome {
+  findings_for(["m = {formula} within 0 to 1"], "requests,99,99 ms,100,100 errors,0,0")[0].outcome
+}
+
+test outcome_with_few_requests {
+  "baseline.ms - canary.ms"     => :no_data(:too_few_requests(:canary))
+  "baseline.ms / canary.errors" => :no_data(:too_few_requests(:baseline))
+  "1 / canary.errors"           => :no_data(:no_interval(:divisor_may_be_zero))
+}

@@ -29,9 +29,12 @@ fn Totals.has_broken_squares(self, other: Totals) -> Bool {
   100 * Int(spread) * Int(@x) * @requests < 99 * Int(@x) * Int(@x)
 }
 
-// Returns totals like these, which are never refused beside others of the kind.
+fn Totals.has_too_few_requests(self) -> Bool { @x > @requests and @requests < 100 }
+
+// Returns totals like these, with enough requests and with squares that are possible.
 fn Totals.made_sound(self) -> Totals {
-  Totals { ..self, spread: max(@spread else 0, u16(Int(@x).ceil_div(@requests))) }
+  requests = if @has_too_few_requests() { @requests + 99 } else { @requests }
+  Totals { requests, x: @x, spread: max(@spread else 0, u16(Int(@x).ceil_div(requests))) }
 }
 
 data Windows { canary: Totals, baseline: Totals }
@@ -119,6 +122,10 @@ fn expect_outcome(formula: Str, windows: Windows, level: Level, model: Limits?) 
   export = windows.export()
   if windows.refuses(formula) {
     expect outcome_of(formula, export, level) fails gate.BrokenSquares { .. }
+  } else if formula.contains("canary.x") and windows.canary.has_too_few_requests() {
+    expect outcome_of(formula, export, level) == :no_data(:too_few_requests(:canary))
+  } else if formula.contains("baseline.x") and windows.baseline.has_too_few_requests() {
+    expect outcome_of(formula, export, level) == :no_data(:too_few_requests(:baseline))
   } else if model is some(limits) {
     expect_bounds(formula, export, level, limits)
   } else {
@@ -168,7 +175,7 @@ fn expect_same_as_model(canary: Totals, baseline: Totals, level: Level) {
 
 test "each window has its own traffic and its own sum of squares, at every confidence" {
   busy = Totals { requests: 9000, x: 40, spread: 1 }
-  thin = Totals { requests: 30, x: 3000, spread: 900 }
+  thin = Totals { requests: each(30, 100), x: 3000, spread: 900 }
   (canary, baseline) = each((busy, thin), (thin, busy))
   expect_same_as_model(canary, baseline, each(Level.all))
 }

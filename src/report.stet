@@ -32,6 +32,7 @@ fn span_text(span: Span) -> Text { "{span.low.decimal()} to {span.high.decimal()
 fn explain(reason: NoData) -> Text {
   match reason {
     :no_requests(window) => "the {window.name} has no requests"
+    :too_few_requests(window) => "the {window.name} has too few requests"
     :no_interval(:divisor_may_be_zero) => "a divisor could be zero"
     :no_interval(:overflow) => "the numbers are too large to compute with"
   }
