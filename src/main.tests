@@ -229,6 +229,19 @@ test "on fewer than 100 requests, only totals that are no larger than them are j
   })
 }
 
+test "a name with a hyphen isn't read as a subtraction, whatever the export has" with scenarios {
+  rows = "requests,50000,1000\n{each("errors,480,10\n", "")}{each("errors-404,400,1\n", "")}"
+  reason = "a name can't have a hyphen, and a subtraction needs a space before the -"
+  with_tool(() => {
+    write_file(
+      "metrics",
+      "not_found = 1000 * (canary.errors-404) / canary.requests within 0 to 3\n",
+    )
+    expect run_command("metrics -", input: "{header}{rows}")
+      == refused(["metrics:1: column 34: {reason}"])
+  })
+}
+
 test "a report that can't be written is never a pass" with scenarios {
   with_tool(() => {
     process = start_command("metrics counters")
