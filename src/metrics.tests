@@ -116,9 +116,40 @@ fn Tree.in_postfix(self) -> Text {
   }
 }
 
+// Whether a reader could take part of this for one name, such as canary.c7-404.
+fn looks_hyphenated(formula: Str) -> Bool {
+  formula.split_in(ascii_set(" ()+*/")).any(run => {
+    parts = run.split('-').list()
+    List.filled_by(parts.size - 1, i => (parts[i], parts[i + 1])).any(((left, right)) => {
+      left.contains(".c") and right.get(0) is some(first) and first.is_digit()
+    })
+  })
+}
+
+fn expect_read_as_meant(formula: Str, tree: Tree) {
+  if looks_hyphenated(formula) {
+    expect refusal("m = {formula} within 0 to 1").contains("hyphen")
+  } else {
+    expect postfix(formula) == tree.in_postfix()
+  }
+}
+
 test "any formula is read with ordinary precedence" (tree: Tree) {
   expect postfix(tree.written()) == tree.in_postfix()
-  expect postfix(tree.written().replace(" ", "")) == tree.in_postfix()
+  expect_read_as_meant(tree.written().replace(" ", ""), tree)
+}
+
+test "a - subtracts, unless it could be a hyphen before a digit" (left: Tree, right: Tree) {
+  operands = [
+    Tree.counter(:canary, 7),
+    :counter(:baseline, 7),
+    :number(0),
+    :number(99),
+    left,
+    right,
+  ]
+  tree = Tree.pair(operands[each(0..6)], :subtract, operands[each(0..6)])
+  expect_read_as_meant(tree.written().replace(" - ", each("-", " -", "- ")), tree)
 }
 
 fn Tree.divisors(self) -> List<Tree> {
