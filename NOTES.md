@@ -12,8 +12,6 @@
 - **Which confidence?** The spec names none. It's 95%, two-sided, for each metric by itself.
 - **Should there be a way to say that counters overlap?** If the same 100 failures are both errors
   and timeouts, their sum's high bound is 231 where it should be 243.
-- **Should a counter's name be able to have a hyphen?** `canary.http-500` means `canary.http` minus
-  500. If the export has both `http` and `http-500`, there's no warning.
 
 ## Rules that must always hold
 

@@ -148,11 +148,23 @@ fn parse_number_or_counter(edit input: Scanner) -> Step<Counter> {
   }
 
   if word.cut('.') is (prefix, some(name)) and not name.is_empty() {
-    if Window.from_name(prefix) is some(window) { return :variable(Counter { window, name }) }
+    if Window.from_name(prefix) is some(window) {
+      refuse_hyphen(input)
+      return :variable(Counter { window, name })
+    }
   }
 
   found = if word.is_empty() { "" } else { ", but found {word}" }
   fail input.error_at(start, "expected a number, canary.NAME or baseline.NAME{found}")
+}
+
+// The author of canary.errors-404 may mean one counter, and not errors minus 404.
+fn refuse_hyphen(after_name: Scanner) {
+  if after_name.rest.bytes is ['-', '0'..='9', ..] {
+    fail after_name.error(
+      "a name can't have a hyphen, and a subtraction needs a space before the -"
+    )
+  }
 }
 
 // Returns the next word, which may be empty, and the offset at which it starts.

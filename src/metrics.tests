@@ -49,6 +49,12 @@ test refusal {
   "# Nothing yet"                            => "in: there are no metrics"
 }
 
+test "a hyphen is refused at its own line and column, and not in a comment or a band" {
+  expect refusal(
+    "a = canary.a within -2 to -1 # canary.a-1\nb = 2 * baseline.http-5xx within 0 to 1"
+  ) == "in:2: column 22: a name can't have a hyphen, and a subtraction needs a space before the -"
+}
+
 test "a unit after the band isn't ignored" {
   expect refusal("m = 1 within 0 to 5%").starts_with("in:1: column 20: ")
 }
