@@ -116,6 +116,12 @@ test "so does a product of differences, which only a scattered start can climb" 
   expect bounds(formula, zero_counts) == "-10.9096 10.9096"
 }
 
+// This is only below zero where canary.a is near its limit and both other counts have moved too.
+test "a dip that few of the scattered starts lead to is found" {
+  expect bounds("(3 - canary.a) * baseline.a * baseline.b", "requests,1000,1000 a,0,0 b,0,0")
+    == "-0.6522 22.2254"
+}
+
 test "the highest and lowest of several peaks are found, wherever they are" {
   (highest, lowest) = (each(0..4), each(0..4))
   if highest == lowest { return }

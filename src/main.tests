@@ -242,6 +242,28 @@ test "a name with a hyphen isn't read as a subtraction, whatever the export has"
   })
 }
 
+test "any other - subtracts, and a dip below the band holds the release" with scenarios {
+  lines = [
+    "product = (3-canary.a) * baseline.a * baseline.b within 0 to 25",
+    "spaced = 1000 * (canary.errors - 404) / canary.requests within 0 to 200",
+    "unspaced = (canary.errors-baseline.errors) / canary.requests within -0.1 to 0.1",
+  ]
+  expected = """
+    metric    estimate  95% interval         tolerance           result
+    product     0.0000  -0.6522 to 22.2254   0.0000 to 25.0000   fail
+    spaced     76.0000  27.8889 to 127.4219  0.0000 to 200.0000  pass
+    unspaced    0.0100  -0.0653 to 0.0817    -0.1000 to 0.1000   pass
+
+    HOLD: 2 of 3 metrics passed
+
+    """
+  with_tool(() => {
+    write_file("metrics", lines.join("\n"))
+    write_file("counters", "{header}requests,1000,1000\na,0,0\nb,0,0\nerrors,480,470\n")
+    expect run_command("metrics counters") == CommandResult { exit_code: 1, stdout: expected }
+  })
+}
+
 test "a report that can't be written is never a pass" with scenarios {
   with_tool(() => {
     process = start_command("metrics counters")
