@@ -14,7 +14,7 @@ pub data UnknownCounters { all: List<Unknown> }
 
 // `counter` is the one that a formula names, and the flaw is in its sum of squares.
 pub data Broken { counter: Counter, flaw: Flaw }
-pub data BrokenSquares { all: List<Broken> }
+pub data BrokenSquares { all: Set<Broken> }
 
 pub type NoData = no_requests(Window) | too_few_requests(Window) | no_interval(NoInterval)
 pub type Outcome = measured(estimate: BasisPoints, bounds: Span) | no_data(NoData)
@@ -120,7 +120,7 @@ pub fn review(metrics: [Metric], export: Export, confidence: Confidence) -> List
   }
 
   claim if fails { interval.compute never called }
-  claim if fails BrokenSquares { all } { all == broken_squares(metrics, export) }
+  claim if fails BrokenSquares { all } { identical(all, broken_squares(metrics, export)) }
   claim if fails UnknownCounters { all } { all == unknown_counters(metrics, export) }
 
   // No counter is judged without its sum of squares if either window has one.
@@ -206,7 +206,7 @@ fn unknown_counters(metrics: [Metric], export: Export) -> List<Unknown> {
   found
 }
 
-fn broken_squares(metrics: [Metric], export: Export) -> List<Broken> {
+fn broken_squares(metrics: [Metric], export: Export) -> Set<Broken> {
   // Every broken one that a formula needs is reported, and no sound one is.
   claim every metric in metrics {
     every step in metric.formula {
@@ -226,11 +226,11 @@ fn broken_squares(metrics: [Metric], export: Export) -> List<Broken> {
 
   claim every broken in result { squares.flaw(broken.counter, export) == broken.flaw }
 
-  var found = List<Broken>()
+  var found = Set<Broken>()
   for metric in metrics {
     for step in metric.formula {
       if step is :variable(counter) and squares.flaw(counter, export) is some(flaw) {
-        found.push_unique(Broken { counter, flaw })
+        found.add(Broken { counter, flaw })
       }
     }
   }

@@ -22,3 +22,14 @@ awk 'BEGIN {
 }' > wide
 "$PROGRAM" wide counters > out
 grep -qF '3908.6397 to 4168.1895' out
+
+# Every one of these sums of squares is broken, and each is named.
+awk 'BEGIN { for (i = 0; i < 100000; i++) print "errors_" i "_squares,0," }' >> counters
+awk 'BEGIN {
+  for (i = 0; i < 50000; i++) print "m" i " = canary.errors_" i " / baseline.errors_" i " within 0 to 1"
+}' > many
+code=0
+"$PROGRAM" many counters > out 2> err || code=$?
+test "$code" = 2
+test ! -s out
+test "$(grep -c '_squares is' err)" = 100000
