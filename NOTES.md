@@ -2,16 +2,14 @@
 
 ## Open questions about the spec
 
-- **How noisy is a total?** Totals alone don't say. A count is taken to be of independent events.
-  A total that's larger than the window's requests, such as a latency sum, is taken to vary from
-  request to request by as much as its mean. Real latency can vary more, and the interval is then
-  too narrow, so an export may add a sum of squares. Should that be required?
-- **Which metrics does an empty window affect?** An empty baseline gives no data to the metrics that
-  name it. An empty canary gives no data to every metric, so that an idle canary is never widened.
-- **A basis point of what?** It's 0.0001 of the formula's value, whatever the formula's unit is.
-- **Which confidence?** The spec names none. It's 95%, two-sided, for each metric by itself.
-- **Should there be a way to say that counters overlap?** If the same 100 failures are both errors
-  and timeouts, their sum's high bound is 231 where it should be 243.
+- **May the search be changed, though that would widen some reports?** It can miss a narrow dip, and
+  so pass a release that should be held. With all three counts at 0 in 1,000 requests,
+  `(3 - canary.a) * baseline.a * baseline.b` gets its low bound of -0.6522, but
+  `baseline.a * (3 - canary.a) * baseline.b` gets 0, and passes a band from 0. Raising
+  `scattered_starts` to 32 mends that one, but not most orders of the same formula with 3.5, whose
+  low bound is -0.1140. It's left as it is, since you asked that other reports stay the same.
+- **Should an export have to show that it's whole,** say by a last row? If it's cut just after a line
+  break and loses only its `ms_squares` row, it's accepted with too narrow an interval.
 
 ## Rules that must always hold
 
@@ -30,6 +28,12 @@
 
 ## Other rules
 
+- A sum of squares is optional.
+- An empty canary gives no data to every metric, so that an idle canary is never widened. An empty
+  baseline gives no data to the metrics that name it.
+- A basis point is 0.0001 of the formula's value, whatever the formula's unit is.
+- The confidence is 95% by default, two-sided, for each metric by itself.
+- Counters are taken not to overlap.
 - A band whose ends aren't whole basis points, or are in the wrong order, is refused.
 - A metrics file with no metrics is refused, and so is a name that's used twice in either file.
 - Lines end with LF or CR LF. A lone CR between two lines is refused in either file. So is
