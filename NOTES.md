@@ -2,14 +2,8 @@
 
 ## Open questions about the spec
 
-- **May the search be changed, though that would widen some reports?** It can miss a narrow dip, and
-  so pass a release that should be held. With all three counts at 0 in 1,000 requests,
-  `(3 - canary.a) * baseline.a * baseline.b` gets its low bound of -0.6522, but
-  `baseline.a * (3 - canary.a) * baseline.b` gets 0, and passes a band from 0. Raising
-  `scattered_starts` to 32 mends that one, but not most orders of the same formula with 3.5, whose
-  low bound is -0.1140. It's left as it is, since you asked that other reports stay the same.
-- **Should an export have to show that it's whole,** say by a last row? If it's cut just after a line
-  break and loses only its `ms_squares` row, it's accepted with too narrow an interval.
+- **Should a share's squares be able to refuse a run?** They don't affect its interval, but "the other
+  checks of squares stay". So for now, one-sided or impossibly small ones are refused (rule 9).
 
 ## Rules that must always hold
 
@@ -25,31 +19,51 @@
 9. Nor does one with a one-sided or impossibly small sum of squares for a counter that I name, in a
    window that has requests.
 10. A total that's larger than its window's requests never passes a metric on fewer than 100 requests.
+11. A named share that's larger than its base never passes a release.
+12. Measured as a share, its ratio to its base has no bound outside 0 to 1.
+13. Changing an amount's unit moves neither bound of its canary-to-baseline ratio by more than a basis
+    point.
+14. An amount never passes a metric on fewer than 100 items, on a total of 0, or with neither a
+    `spread` nor its squares.
+15. A file without declarations gets the same report and exit code as before there were any.
+
+In all of these, naming a counter also names its whole chain of bases, in that window.
 
 ## Other rules
 
-- A sum of squares is optional.
+- A sum of squares is optional, except for an amount without `spread`.
+- An export needs no closing row.
+- The search may be improved later, even if that widens reports.
 - An empty canary gives no data to every metric, so that an idle canary is never widened. An empty
   baseline gives no data to the metrics that name it.
 - A basis point is 0.0001 of the formula's value, whatever the formula's unit is.
 - The confidence is 95% by default, two-sided, for each metric by itself.
-- Counters are taken not to overlap.
+- Counters are taken not to overlap, except that a share is part of its base.
 - A band whose ends aren't whole basis points, or are in the wrong order, is refused.
-- A metrics file with no metrics is refused, and so is a name that's used twice in either file.
+- A metrics file with no metrics is refused, even if it has declarations. So is a name that's used
+  twice in either file, but a metric may have the name of a declared counter.
+- A declaration is malformed if its NAME or BASE starts with `canary.` or `baseline.`, or if its S is
+  too large for a float.
+- An amount as BASE is refused at the line that uses it as one, and a loop at one of its own lines.
+- An undeclared BASE only has to be in the export where a formula names it.
 - Lines end with LF or CR LF. A lone CR between two lines is refused in either file. So is
   any other line break that Unicode has, such as U+2028, inside a line of the metrics file.
 - An export with nothing in it is refused as one that may have been cut short. So is either file if
   it ends in the middle of a character.
 - A total may have a fraction or an exponent. One that's negative or not finite is refused.
 - Totals are read as 64-bit floats, which keep about 15 digits. A sum of squares that only falls
-  short of its 99% limit in later digits is accepted.
+  short of its 99% limit in later digits is accepted, and so is a share that only exceeds its base
+  there.
 - A broken sum of squares is named once, however many formulas need it. The other window's squares
   make a missing one one-sided even if that window has no requests.
+- Shares that are larger than their bases and broken squares are named in one refusal, shares first.
+- A share that's measured as if it were undeclared is still checked as a share, and names its bases.
 - The export's columns may come in any order, and extra columns are ignored.
 - A name in the metrics file has ASCII letters, digits, `_`, `.` and `:`, and its case matters.
 - A formula that's nested about 1,000 deep is refused.
-- Of the reasons for no data, a window with no requests is reported first, then one with too few, and
-  then a divisor. If both windows have the same reason, the canary is named.
+- Of the reasons for no data, a window with no requests is reported first, then one with too few for a
+  total that's larger than them, then an amount, and then a divisor. At each of those stages, the
+  canary is named before the baseline.
 - A metric whose numbers overflow a 64-bit float has no data.
 - A divisor "could be zero" if its interval gets within a millionth of its own width of zero.
 - The estimate is rounded to the nearest basis point, and plays no part in the verdict.
