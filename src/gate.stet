@@ -1,7 +1,7 @@
 // The decision: which metrics pass, and whether the release does.
 import ./counters { Counter, Export, Window }
 import ./interval { NoInterval }
-import ./metrics { Metric }
+import ./metrics { Metric, MetricsFile }
 import ./sampling { Confidence }
 import ./squares { Flaw }
 import ./tolerance { BasisPoints, Span, lies_within }
@@ -108,24 +108,24 @@ pub spec fn is_within_tolerance(metric: Metric, export: Export, z: F64) -> Bool 
     and tolerance.takes_in(metric.band, exact.low, exact.high)
 }
 
-pub fn review(metrics: [Metric], export: Export, confidence: Confidence) -> List<Finding> {
+pub fn review(file: MetricsFile, export: Export, confidence: Confidence) -> List<Finding> {
   // An unknown counter in any formula is refused, and failing that, a broken sum of squares is.
   // Nothing else is, and nothing is computed first.
-  claim if any metric in metrics { names_unknown_counter(metric, export) } {
+  claim if any metric in file.metrics { names_unknown_counter(metric, export) } {
     fails UnknownCounters
-  } else if any metric in metrics { names_broken_squares(metric, export) } {
+  } else if any metric in file.metrics { names_broken_squares(metric, export) } {
     fails BrokenSquares
   } else {
     succeeds
   }
 
   claim if fails { interval.compute never called }
-  claim if fails BrokenSquares { all } { identical(all, broken_squares(metrics, export)) }
-  claim if fails UnknownCounters { all } { all == unknown_counters(metrics, export) }
+  claim if fails BrokenSquares { all } { identical(all, broken_squares(file.metrics, export)) }
+  claim if fails UnknownCounters { all } { all == unknown_counters(file.metrics, export) }
 
   // No counter is judged without its sum of squares if either window has one.
   claim if succeeds {
-    every metric in metrics {
+    every metric in file.metrics {
       every step in metric.formula {
         if step is :variable(counter) { not lacks_own_squares(counter, export) }
       }
@@ -133,51 +133,51 @@ pub fn review(metrics: [Metric], export: Export, confidence: Confidence) -> List
   }
 
   // Every metric gets a finding, against its own band.
-  claim if succeeds { result.size == metrics.size }
+  claim if succeeds { result.size == file.metrics.size }
   claim if succeeds {
-    every i, metric in metrics {
+    every i, metric in file.metrics {
       result[i].name == metric.name and result[i].band == metric.band
     }
   }
 
   // Its bounds come from its own formula, this export and the confidence that was asked for.
   claim if succeeds {
-    every i, metric in metrics {
+    every i, metric in file.metrics {
       is_outcome_of(result[i].outcome, metric, export, sampling.z_score(confidence))
     }
   }
 
   // No interval that sticks out of its band passes, and no interval that's inside it is held.
   claim if succeeds {
-    every i, metric in metrics {
+    every i, metric in file.metrics {
       result[i].passes() == is_within_tolerance(metric, export, sampling.z_score(confidence))
     }
   }
 
   // A release is never widened on the evidence of a window without requests.
   claim if succeeds {
-    every i, metric in metrics {
+    every i, metric in file.metrics {
       if has_empty_window(metric, export) { result[i].outcome is :no_data(:no_requests(_)) }
     }
   }
 
   // Nor on a total that's larger than its window's requests, if those are fewer than 100.
   claim if succeeds {
-    every i, metric in metrics {
+    every i, metric in file.metrics {
       every step in metric.formula {
         if step is :variable(counter) and is_thin(counter, export) { not result[i].passes() }
       }
     }
   }
 
-  unknown = unknown_counters(metrics, export)
+  unknown = unknown_counters(file.metrics, export)
   if not unknown.is_empty() { fail UnknownCounters { all: unknown } }
 
-  broken = broken_squares(metrics, export)
+  broken = broken_squares(file.metrics, export)
   if not broken.is_empty() { fail BrokenSquares { all: broken } }
 
   z = sampling.z_score(confidence)
-  metrics.map(metric => {
+  file.metrics.map(metric => {
     Finding { name: metric.name, band: metric.band, outcome: measure(metric, export, z) }
   })
 }

@@ -7,7 +7,7 @@ const z_95 = 1.959963984540054
 // `rows` are the export's, with a space between them.
 fn interval_of(formula: Str, rows: Str) -> Interval {
   export = counters.parse("counter,canary,baseline\n{rows.replace(" ", "\n")}\n")
-  compute(metrics.parse("m = {formula} within 0 to 1")[0].formula, export, z_95)
+  compute(metrics.parse("m = {formula} within 0 to 1").metrics[0].formula, export, z_95)
 }
 
 fn bounds(formula: Str, rows: Str) -> Text {

@@ -4,14 +4,14 @@ import system
 import ./counters { Export }
 import ./gate { Broken, BrokenSquares, Finding, Unknown, UnknownCounters }
 import ./interval
-import ./metrics { Metric }
+import ./metrics { MetricsFile }
 import ./report
 import ./sampling { Confidence }
 
 // Compares a canary with its baseline. Exits with 0 only if every metric's confidence interval is
 // inside its tolerance.
 data Options {
-  metrics: cli.File,              // lines of NAME = FORMULA within LOW to HIGH
+  metrics: cli.File,              // lines of NAME = FORMULA within LOW to HIGH, and declarations
   counters: cli.FileOrDash,       // CSV with the columns counter, canary and baseline
   confidence: Confidence = 95.0,  // the confidence level of each interval
 }
@@ -40,7 +40,7 @@ fn read_text(path: Path?, name: Str) -> Text {
   bytes.into_text() else fail Refusal { messages: ["{name}: it isn't UTF-8 text{hint}"] }
 }
 
-fn read_metrics(file: cli.File) -> List<Metric> {
+fn read_metrics(file: cli.File) -> MetricsFile {
   claim if succeeds {
     any read_text(path, _) returned text {
       path == file.path() and metrics.parse(text) returns parsed and identical(result, parsed)
@@ -65,9 +65,9 @@ fn read_export(file: cli.FileOrDash) -> Export {
 }
 
 fn review_files(options: Options) -> List<Finding> {
-  all_metrics = read_metrics(options.metrics)
+  metrics_file = read_metrics(options.metrics)
   export = read_export(options.counters)
-  gate.review(all_metrics, export, options.confidence) catch e {
+  gate.review(metrics_file, export, options.confidence) catch e {
     messages = match e {
       UnknownCounters { all } => all.map(unknown => explain_unknown(unknown))
       BrokenSquares { all } => all.map(broken => explain_broken(broken))
@@ -91,8 +91,8 @@ fn explain_broken(broken: Broken) -> Text {
 
 fn print_error(message: Str) { Log.line("canary-ratio: {system.unquoted_line(message)}") }
 
-spec fn deserves_to_pass(all: [Metric], export: Export, confidence: Confidence) -> Bool {
-  all.size > 0 and every metric in all {
+spec fn deserves_to_pass(file: MetricsFile, export: Export, confidence: Confidence) -> Bool {
+  file.metrics.size > 0 and every metric in file.metrics {
     gate.is_within_tolerance(metric, export, sampling.z_score(confidence))
   }
 }
@@ -109,16 +109,16 @@ fn run(options: Options) -> u8 {
 
   // A script that sees exit code 0 may widen the rollout, and one that sees 1 has a reason not to.
   claim if result == 0 or result == 1 {
-    last read_metrics returned all
+    last read_metrics returned file
       and last read_export returned export
-      and (result == 0) == deserves_to_pass(all, export, options.confidence)
+      and (result == 0) == deserves_to_pass(file, export, options.confidence)
   }
 
   // The report is of those same inputs, and nothing else is printed.
   claim if result == 0 or result == 1 {
-    last read_metrics returned all
+    last read_metrics returned file
       and last read_export returned export
-      and gate.review(all, export, options.confidence) returns findings
+      and gate.review(file, export, options.confidence) returns findings
       and io.printed() == report.render(findings, options.confidence).bytes
   }
 

@@ -1,6 +1,8 @@
 // The metrics file, which has a line for each metric: NAME = FORMULA within LOW to HIGH
+// It may also declare counters: share NAME of BASE, or amount NAME per BASE [spread S]
 import scan { Scanner }
 import ./counters { Counter, Window }
+import ./declarations { Declaration, Declarations, Kind }
 import ./expression { Constant, Operator, Step }
 import ./fraction { Fraction }
 import ./problem { Problem }
@@ -9,24 +11,26 @@ import ./tolerance { BasisPoints, Span }
 pub type Formula = List<Step<Counter>>
 
 pub data Metric { name: Text, formula: Formula, band: Span }
+pub data MetricsFile { metrics: List<Metric>, declared: Declarations }
+
+type Entry = metric(Metric) | declaration(name: Text, Declaration)
 
 // Names and numbers are both read as whole words, so that 1e3 or 5ms is refused as one mistake.
 const word_bytes = ascii_set_where(c => c is 'a'..='z' | 'A'..='Z' | '0'..='9' | '_' | '.' | ':')
 
-spec fn defines_metric(line: Str) -> Bool {
-  line.trim_start().get(0) is some(first) and first != '#'
-}
+spec fn has_entry(line: Str) -> Bool { line.trim_start().get(0) is some(first) and first != '#' }
 
-pub fn parse(text: Str) -> List<Metric> {
+pub fn parse(text: Str) -> MetricsFile {
   // No line is passed over, unless it's blank or a comment.
   claim if succeeds {
-    result.size == text.trim_prefix("\u{feff}").lines().count(line => defines_metric(line))
+    result.metrics.size + result.declared.by_name.size
+      == text.trim_prefix("\u{feff}").lines().count(line => has_entry(line))
   }
 
-  var metrics = List<Metric>(), names = Set<Text>()
+  var metrics = List<Metric>(), names = Set<Text>(), declared = Map<Text, Declaration>()
   lines = text.trim_prefix("\u{feff}").lines()
   for index, content in lines {
-    invariant metrics.size == lines[..index].count(line => defines_metric(line))
+    invariant metrics.size + declared.size == lines[..index].count(line => has_entry(line))
 
     line = index + 1
     refuse_inner_break(content, line)
@@ -35,7 +39,7 @@ pub fn parse(text: Str) -> List<Metric> {
     if rest.is_empty() or rest.starts_with("#") { continue }
 
     var input = scan.new(content, scan.Comments { line: "#" })
-    metric = parse_metric(edit input) catch e {
+    entry = parse_entry(edit input, line) catch e {
       fail match e {
         scan.ParseError(error) => Problem {
           line,
@@ -45,16 +49,25 @@ pub fn parse(text: Str) -> List<Metric> {
       }
     }
 
-    if names.has(metric.name) {
-      fail Problem { line, message: "{metric.name} is defined twice" }
-    }
+    match take entry {
+      :metric(metric) => {
+        if names.has(metric.name) {
+          fail Problem { line, message: "{metric.name} is defined twice" }
+        }
 
-    names.add(metric.name)
-    metrics.push(metric)
+        names.add(metric.name)
+        metrics.push(metric)
+      }
+      :declaration(name, declaration) => {
+        if declared.has(name) { fail Problem { line, message: "{name} is declared twice" } }
+        declared[name] = declaration
+      }
+    }
   }
 
-  if metrics.is_empty() { fail Problem { message: "there are no metrics" } }
-  metrics
+  file = MetricsFile { metrics, declared: Declarations.of(declared) }
+  if file.metrics.is_empty() { fail Problem { message: "there are no metrics" } }
+  file
 }
 
 // An editor may show any of these as a new line, but a comment would run on over the metric there.
@@ -74,8 +87,44 @@ fn refuse_inner_break(content: Str, line: Int) {
   }
 }
 
-fn parse_metric(edit input: Scanner) -> Metric {
-  name = input.eat_word(word_bytes)
+fn parse_entry(edit input: Scanner, line: Int) -> Entry {
+  word = input.eat_word(word_bytes)
+  is_declaration = word is "share" | "amount" and input.skip_to_token() != '='
+  if not is_declaration { return :metric(parse_metric(edit input, word)) }
+
+  name = parse_bare_counter(edit input)
+  link = if word == "share" { "of" } else { "per" }
+  if not input.eat_keyword(link, word_bytes) { fail input.error("expected {link} BASE") }
+  base = parse_bare_counter(edit input)
+  kind: Kind = if word == "share" { :share } else { :amount(parse_spread(edit input)) }
+  input.expect_end()
+
+  :declaration(name, Declaration { kind, base, line })
+}
+
+fn parse_bare_counter(edit input: Scanner) -> Text {
+  (word, start) = next_word(edit input)
+  if word.is_empty() { fail input.error_at(start, "expected a counter's name") }
+  if word.cut('.') is (prefix, some(_)) and Window.from_name(prefix) is not none {
+    fail input.error_at(start, "expected a counter without a window, but found {word}")
+  }
+
+  word
+}
+
+fn parse_spread(edit input: Scanner) -> F64? {
+  if not input.eat_keyword("spread", word_bytes) { return none }
+
+  (word, start) = next_word(edit input)
+  if Fraction.read(word) is some(spread) and spread.sign() > 0 {
+    return spread.to_float() else fail input.error_at(start, "the number is too large")
+  }
+
+  fail input.error_at(start, "expected a number above 0, such as 1.5")
+}
+
+// `name` is the line's first word, which has been read.
+fn parse_metric(edit input: Scanner, name: Str) -> Metric {
   if name.is_empty() { fail input.error("expected the metric's name") }
   input.expect_token("=")
 

@@ -1,5 +1,5 @@
 fn postfix(formula: Str) -> Text {
-  words = parse("m = {formula} within 0 to 1")[0].formula.map(step => match step {
+  words = parse("m = {formula} within 0 to 1").metrics[0].formula.map(step => match step {
     :constant(constant) => "{constant.nearest}"
     :variable(counter) => counter.full_name()
     :apply(operator) => "{operator.name}"
@@ -18,7 +18,8 @@ test postfix {
 }
 
 test "a file may have a byte-order mark, comments and blank lines" {
-  metrics = parse("\u{feff}# Gate\r\n\r\na = 1 within -0.5 to 2  # why\r\nb=2 within 3 to 3")
+  metrics =
+    parse("\u{feff}# Gate\r\n\r\na = 1 within -0.5 to 2  # why\r\nb=2 within 3 to 3").metrics
   expect metrics.map(m => "{m.name} {m.band.low.decimal()} {m.band.high.decimal()}")
     == ["a -0.5000 2.0000", "b 3.0000 3.0000"]
 }
@@ -76,7 +77,7 @@ fn starts_new_line(char: Char) -> Bool { Int(char) is 0x0a..=0x0d | 0x85 | 0x202
 
 fn expect_metrics_as_shown(char: Char) {
   text = "a = 1 within 0 to 1 # ok{char}b = 2 within 0 to 1"
-  names = parse(text).map(metric => metric.name) catch _ {
+  names = parse(text).metrics.map(metric => metric.name) catch _ {
     expect starts_new_line(char)
     return
   }
@@ -167,7 +168,7 @@ fn Tree.divisors(self) -> List<Tree> {
   }
 }
 
-fn Tree.formula(self) -> Formula { parse("m = {@written()} within 0 to 1")[0].formula }
+fn Tree.formula(self) -> Formula { parse("m = {@written()} within 0 to 1").metrics[0].formula }
 
 test "every divisor of any formula is found" (tree: Tree) {
   expect expression.divisors(tree.formula()) == tree.divisors().map(divisor => divisor.formula())
@@ -182,11 +183,70 @@ test "each metric keeps its own name, formula and band" (rows: List<(Tree, i32, 
     text.add("  m{i} = {tree.written()} within {band} # why\r\n\t# Next\n\n")
   }
 
-  metrics = parse("{text}last = 1 within 0 to 1")
+  metrics = parse("{text}last = 1 within 0 to 1").metrics
   expect metrics.size == rows.size + 1
   for i, (tree, low, width) in rows {
     expect metrics[i].name == "m{i}" and metrics[i].formula == tree.formula()
     expect metrics[i].band.low.count.to_int() == Int(low)
     expect metrics[i].band.high.count.to_int() == Int(low) + Int(width)
   }
+}
+
+test "declarations may be anywhere, and their words are still free as names" {
+  file = parse(
+    "share hits of lookups # why\r\nshare = 1 within 0 to 1\n\tamount  ms per hits spread 0.5\n"
+      + "amount=1 within 0 to 1\nhits = 1 within 0 to 1\namount per per spread#"
+  )
+
+  expect file.metrics.map(metric => metric.name) == ["share", "amount", "hits"]
+  expect file.declared.by_name == Map.of_pairs([
+    ("hits", Declaration { kind: :share, base: "lookups", line: 1 }),
+    ("ms", Declaration { kind: :amount(0.5), base: "hits", line: 3 }),
+    ("per", Declaration { kind: :amount(none), base: "spread", line: 6 }),
+  ])
+}
+
+fn refusal_after_metric(lines: Str) -> Text { refusal("m = 1 within 0 to 1\n{lines}") }
+
+test refusal_after_metric {
+  "share"                                      => "in:2: column 6: expected a counter's name"
+  "share a per b"                              => "in:2: column 9: expected of BASE"
+  "amount a of b"                              => "in:2: column 10: expected per BASE"
+  "share a-1 of b"                             => "in:2: column 8: expected of BASE"
+  "share a of"                                 => "in:2: column 11: expected a counter's name"
+  "share canary.a of b"                        => "in:2: column 7: expected a counter without a window, but found canary.a"
+  "amount a per baseline.b"                    => "in:2: column 14: expected a counter without a window, but found baseline.b"
+  "share canary of http.all"                   => "accepted"
+  "share a of b\namount a per b"               => "in:3: a is declared twice"
+  "share requests of b"                        => "in:2: requests can't be declared"
+  "share a of b\namount b per c"               => "in:2: b is an amount, so it can't be a base"
+  "amount b per c\namount a per b"             => "in:3: b is an amount, so it can't be a base"
+  "share a of a"                               => "in:2: the bases of a form a loop"
+  "amount x per a\nshare a of b\nshare b of a" => "in:3: the bases of a form a loop"
+}
+
+test "a spread is a decimal above 0" {
+  expect refusal_after_metric("amount a per b spread {each("", "0", "0.00", "-1", "1e3", "x")}")
+    == "in:2: column 23: expected a number above 0, such as 1.5"
+  expect refusal_after_metric("amount a per b spread {"9".repeat(400)}")
+    == "in:2: column 23: the number is too large"
+}
+
+test "nothing after a declaration is ignored" {
+  line =
+    each("share a of b spread 1", "share a of b-1", "amount a per b 2", "amount a per b spread 5%")
+  expect refusal_after_metric(line).starts_with("in:2: column ")
+}
+
+test "a declaration isn't a metric" {
+  expect refusal("share ok of requests") == "in: there are no metrics"
+}
+
+// Counter 4 isn't declared, so four steps get there from any counter unless there's a loop.
+test "every loop among four shares is refused, and nothing else is" {
+  bases = [each(0..5), each(0..5), each(0..5), each(0..5), 4]
+  lines = List.filled_by(4, i => "share c{i} of c{bases[i]}")
+  has_loop = bases.any(base => bases[bases[bases[base]]] != 4)
+  expect refusal_after_metric(lines.join("\n"))
+    .ends_with(if has_loop { "loop" } else { "accepted" })
 }
