@@ -1,5 +1,6 @@
 // What the metrics file says that its counters are: shares or amounts, each of some base.
-import ./counters { requests_name }
+import ./counters { Counter, requests_name }
+import ./expression { Step }
 import ./problem { Problem }
 
 // A share counts some of its base's items, and an amount adds up a size for each of them.
@@ -39,4 +40,40 @@ fn refuse_loops(by_name: Map<Text, Declaration>) {
       name = declaration.base
     }
   }
+}
+
+// A base is in the same window. Returns none if the counter isn't declared.
+pub fn Declarations.base_of(self, counter: Counter) -> Counter? {
+  claim match @by_name.get(counter.name) {
+    some(declaration) => result == Counter { window: counter.window, name: declaration.base }
+    none => result is none
+  }
+
+  Counter { ..counter, name: (try @by_name.get(counter.name)).base }
+}
+
+// Returns the formula's counters in order, each followed by its whole chain of bases.
+pub fn Declarations.named_by(self, formula: [Step<Counter>]) -> List<Counter> {
+  claim every step in formula {
+    if step is :variable(counter) { result.has(counter) }
+  }
+
+  claim every counter in result {
+    if @base_of(counter) is some(base) { result.has(base) }
+  }
+
+  // It has nothing else.
+  claim every i, counter in result {
+    formula.has(:variable(counter)) or (i > 0 and @base_of(result[i - 1]) == counter)
+  }
+
+  var named = List<Counter>()
+  for step in formula {
+    if step is :variable(counter) {
+      named.push(counter)
+      while @base_of(named[named.size - 1]) is some(base) { named.push(base) }
+    }
+  }
+
+  named
 }

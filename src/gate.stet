@@ -1,5 +1,6 @@
 // The decision: which metrics pass, and whether the release does.
 import ./counters { Counter, Export, Window }
+import ./declarations { Declarations }
 import ./interval { NoInterval }
 import ./metrics { Metric, MetricsFile }
 import ./sampling { Confidence }
@@ -10,7 +11,9 @@ import ./tolerance { BasisPoints, Span, lies_within }
 const min_requests_for_sums = 100.0
 
 pub data Unknown { metric: Text, counter: Counter }
-pub data UnknownCounters { all: List<Unknown> }
+
+// `declared` has the declared names that both windows lack.
+pub data UnknownCounters { all: Set<Unknown>, declared: List<Text> }
 
 // `counter` is the one that a formula names, and the flaw is in its sum of squares.
 pub data Broken { counter: Counter, flaw: Flaw }
@@ -36,16 +39,22 @@ pub fn release_passes(findings: [Finding]) -> Bool {
   not findings.is_empty() and findings.all(finding => finding.passes())
 }
 
-pub spec fn names_unknown_counter(metric: Metric, export: Export) -> Bool {
-  any step in metric.formula {
-    step is :variable(counter) and not export.totals.has(counter)
-  }
+pub spec fn names_unknown_counter(metric: Metric, declared: Declarations, export: Export) -> Bool {
+  any counter in declared.named_by(metric.formula) { not export.totals.has(counter) }
 }
 
-spec fn names_broken_squares(metric: Metric, export: Export) -> Bool {
-  any step in metric.formula {
-    step is :variable(counter) and squares.flaw(counter, export) is not none
-  }
+spec fn is_in_neither_window(name: Text, export: Export) -> Bool {
+  not export.totals.has(Counter { window: :canary, name })
+    and not export.totals.has(Counter { window: :baseline, name })
+}
+
+spec fn has_unknown_counter(file: MetricsFile, export: Export) -> Bool {
+  (any metric in file.metrics { names_unknown_counter(metric, file.declared, export) })
+    or any name, _ in file.declared.by_name { is_in_neither_window(name, export) }
+}
+
+spec fn names_broken_squares(metric: Metric, declared: Declarations, export: Export) -> Bool {
+  any counter in declared.named_by(metric.formula) { squares.flaw(counter, export) is not none }
 }
 
 spec fn has_no_requests(window: Window, export: Export) -> Bool {
@@ -77,20 +86,31 @@ spec fn is_thin(counter: Counter, export: Export) -> Bool {
     and requests < 100.0
 }
 
-spec fn has_too_few_requests(window: Window, metric: Metric, export: Export) -> Bool {
+spec fn has_too_few_requests(
+  window: Window,
+  metric: Metric,
+  declared: Declarations,
+  export: Export,
+) -> Bool {
   opaque
-  any step in metric.formula {
-    step is :variable(counter) and counter.window == window and is_thin(counter, export)
+  any counter in declared.named_by(metric.formula) {
+    counter.window == window and is_thin(counter, export)
   }
 }
 
 // The outcome is this formula's own interval over this export, rounded outward, if it has one.
-spec fn is_outcome_of(outcome: Outcome, metric: Metric, export: Export, z: F64) -> Bool {
+spec fn is_outcome_of(
+  outcome: Outcome,
+  metric: Metric,
+  declared: Declarations,
+  export: Export,
+  z: F64,
+) -> Bool {
   if has_empty_window(metric, export) {
     outcome is :no_data(:no_requests(window)) and has_no_requests(window, export)
-  } else if has_too_few_requests(:canary, metric, export) {
+  } else if has_too_few_requests(:canary, metric, declared, export) {
     outcome is :no_data(:too_few_requests(:canary))
-  } else if has_too_few_requests(:baseline, metric, export) {
+  } else if has_too_few_requests(:baseline, metric, declared, export) {
     outcome is :no_data(:too_few_requests(:baseline))
   } else if interval.compute(metric.formula, export, z) returns exact {
     outcome is :measured(_, bounds) and tolerance.is_rounded_outward(bounds, exact.low, exact.high)
@@ -100,34 +120,42 @@ spec fn is_outcome_of(outcome: Outcome, metric: Metric, export: Export, z: F64) 
 }
 
 // What a pass promises, in terms of the inputs and the interval before it's rounded.
-pub spec fn is_within_tolerance(metric: Metric, export: Export, z: F64) -> Bool {
+pub spec fn is_within_tolerance(
+  metric: Metric,
+  declared: Declarations,
+  export: Export,
+  z: F64,
+) -> Bool {
   not has_empty_window(metric, export)
-    and not has_too_few_requests(:canary, metric, export)
-    and not has_too_few_requests(:baseline, metric, export)
+    and not has_too_few_requests(:canary, metric, declared, export)
+    and not has_too_few_requests(:baseline, metric, declared, export)
     and interval.compute(metric.formula, export, z) returns exact
     and tolerance.takes_in(metric.band, exact.low, exact.high)
 }
 
 pub fn review(file: MetricsFile, export: Export, confidence: Confidence) -> List<Finding> {
-  // An unknown counter in any formula is refused, and failing that, a broken sum of squares is.
+  // An unknown counter is refused, and failing that, a broken sum of squares is.
   // Nothing else is, and nothing is computed first.
-  claim if any metric in file.metrics { names_unknown_counter(metric, export) } {
+  claim if has_unknown_counter(file, export) {
     fails UnknownCounters
-  } else if any metric in file.metrics { names_broken_squares(metric, export) } {
+  } else if any metric in file.metrics { names_broken_squares(metric, file.declared, export) } {
     fails BrokenSquares
   } else {
     succeeds
   }
 
   claim if fails { interval.compute never called }
-  claim if fails BrokenSquares { all } { identical(all, broken_squares(file.metrics, export)) }
-  claim if fails UnknownCounters { all } { all == unknown_counters(file.metrics, export) }
+  claim if fails BrokenSquares { all } { identical(all, broken_squares(file, export)) }
+  claim if fails UnknownCounters { all, declared } {
+    identical(all, unknown_counters(file, export))
+      and declared == unknown_declared(file.declared, export)
+  }
 
   // No counter is judged without its sum of squares if either window has one.
   claim if succeeds {
     every metric in file.metrics {
-      every step in metric.formula {
-        if step is :variable(counter) { not lacks_own_squares(counter, export) }
+      every counter in file.declared.named_by(metric.formula) {
+        not lacks_own_squares(counter, export)
       }
     }
   }
@@ -143,14 +171,15 @@ pub fn review(file: MetricsFile, export: Export, confidence: Confidence) -> List
   // Its bounds come from its own formula, this export and the confidence that was asked for.
   claim if succeeds {
     every i, metric in file.metrics {
-      is_outcome_of(result[i].outcome, metric, export, sampling.z_score(confidence))
+      is_outcome_of(result[i].outcome, metric, file.declared, export, sampling.z_score(confidence))
     }
   }
 
   // No interval that sticks out of its band passes, and no interval that's inside it is held.
   claim if succeeds {
     every i, metric in file.metrics {
-      result[i].passes() == is_within_tolerance(metric, export, sampling.z_score(confidence))
+      result[i].passes()
+        == is_within_tolerance(metric, file.declared, export, sampling.z_score(confidence))
     }
   }
 
@@ -164,74 +193,87 @@ pub fn review(file: MetricsFile, export: Export, confidence: Confidence) -> List
   // Nor on a total that's larger than its window's requests, if those are fewer than 100.
   claim if succeeds {
     every i, metric in file.metrics {
-      every step in metric.formula {
-        if step is :variable(counter) and is_thin(counter, export) { not result[i].passes() }
+      every counter in file.declared.named_by(metric.formula) {
+        if is_thin(counter, export) { not result[i].passes() }
       }
     }
   }
 
-  unknown = unknown_counters(file.metrics, export)
-  if not unknown.is_empty() { fail UnknownCounters { all: unknown } }
+  unknown = UnknownCounters {
+    all: unknown_counters(file, export),
+    declared: unknown_declared(file.declared, export),
+  }
 
-  broken = broken_squares(file.metrics, export)
+  if not unknown.all.is_empty() or not unknown.declared.is_empty() { fail unknown }
+
+  broken = broken_squares(file, export)
   if not broken.is_empty() { fail BrokenSquares { all: broken } }
 
   z = sampling.z_score(confidence)
   file.metrics.map(metric => {
-    Finding { name: metric.name, band: metric.band, outcome: measure(metric, export, z) }
+    Finding {
+      name: metric.name,
+      band: metric.band,
+      outcome: measure(metric, file.declared, export, z),
+    }
   })
 }
 
-fn unknown_counters(metrics: [Metric], export: Export) -> List<Unknown> {
+fn unknown_counters(file: MetricsFile, export: Export) -> Set<Unknown> {
   // Every unknown name is reported, and no known one is.
-  claim every metric in metrics {
-    every step in metric.formula {
-      if step is :variable(counter) and not export.totals.has(counter) {
-        result.has(Unknown { metric: metric.name, counter })
-      }
+  claim every metric in file.metrics {
+    every counter in file.declared.named_by(metric.formula) {
+      if not export.totals.has(counter) { result.has(Unknown { metric: metric.name, counter }) }
     }
   }
 
   claim every unknown in result { not export.totals.has(unknown.counter) }
 
-  var found = List<Unknown>()
-  for metric in metrics {
-    for step in metric.formula {
-      if step is :variable(counter) and not export.has(counter) {
-        found.push_unique(Unknown { metric: metric.name, counter })
-      }
+  var found = Set<Unknown>()
+  for metric in file.metrics {
+    for counter in file.declared.named_by(metric.formula) {
+      if not export.has(counter) { found.add(Unknown { metric: metric.name, counter }) }
     }
   }
 
   found
 }
 
-fn broken_squares(metrics: [Metric], export: Export) -> Set<Broken> {
+fn unknown_declared(declared: Declarations, export: Export) -> List<Text> {
+  claim every name, _ in declared.by_name {
+    if is_in_neither_window(name, export) { result.has(name) }
+  }
+
+  claim every name in result {
+    declared.by_name.has(name) and is_in_neither_window(name, export)
+  }
+
+  declared.by_name.keys().filter(name => {
+    not export.has(Counter { window: :canary, name })
+      and not export.has(Counter { window: :baseline, name })
+  })
+}
+
+fn broken_squares(file: MetricsFile, export: Export) -> Set<Broken> {
   // Every broken one that a formula needs is reported, and no sound one is.
-  claim every metric in metrics {
-    every step in metric.formula {
-      if step is :variable(counter) and squares.flaw(counter, export) is some(flaw) {
-        result.has(Broken { counter, flaw })
-      }
+  claim every metric in file.metrics {
+    every counter in file.declared.named_by(metric.formula) {
+      if squares.flaw(counter, export) is some(flaw) { result.has(Broken { counter, flaw }) }
     }
   }
 
-  claim every metric in metrics {
-    every step in metric.formula {
-      if step is :variable(counter) and lacks_own_squares(counter, export) {
-        result.has(Broken { counter, flaw: :one_sided })
-      }
+  claim every metric in file.metrics {
+    every counter in file.declared.named_by(metric.formula) {
+      if lacks_own_squares(counter, export) { result.has(Broken { counter, flaw: :one_sided }) }
     }
   }
 
   claim every broken in result { squares.flaw(broken.counter, export) == broken.flaw }
 
   var found = Set<Broken>()
-  for metric in metrics {
-    for step in metric.formula {
-      if step is :variable(counter) and squares.flaw(counter, export) is some(flaw) {
-        found.add(Broken { counter, flaw })
-      }
+  for metric in file.metrics {
+    for counter in file.declared.named_by(metric.formula) {
+      if squares.flaw(counter, export) is some(flaw) { found.add(Broken { counter, flaw }) }
     }
   }
 
@@ -248,24 +290,26 @@ fn empty_window(metric: Metric, export: Export) -> Window? {
   if reads_baseline and export.requests(:baseline) == 0.0 { :baseline } else { none }
 }
 
-fn is_thin_window(window: Window, metric: Metric, export: Export) -> Bool {
-  claim result == has_too_few_requests(window, metric, export)
+fn is_thin_window(window: Window, metric: Metric, declared: Declarations, export: Export) -> Bool {
+  claim result == has_too_few_requests(window, metric, declared, export)
 
   requests = export.requests(window)
-  requests < min_requests_for_sums and metric.formula.any(step => {
-    step is :variable(counter) and counter.window == window and export.total(counter) > requests
+  requests < min_requests_for_sums and declared.named_by(metric.formula).any(counter => {
+    counter.window == window and export.total(counter) > requests
   })
 }
 
-fn measure(metric: Metric, export: Export, z: F64) -> Outcome {
+fn measure(metric: Metric, declared: Declarations, export: Export, z: F64) -> Outcome {
   claim (result is :no_data(:no_requests(_))) == has_empty_window(metric, export)
-  claim is_outcome_of(result, metric, export, z)
+  claim is_outcome_of(result, metric, declared, export, z)
   claim (result is :measured(_, bounds) and metric.band.contains(bounds))
-    == is_within_tolerance(metric, export, z)
+    == is_within_tolerance(metric, declared, export, z)
 
   if empty_window(metric, export) is some(window) { return :no_data(:no_requests(window)) }
   for window in [Window.canary, :baseline] {
-    if is_thin_window(window, metric, export) { return :no_data(:too_few_requests(window)) }
+    if is_thin_window(window, metric, declared, export) {
+      return :no_data(:too_few_requests(window))
+    }
   }
 
   exact = interval.compute(metric.formula, export, z) catch reason {

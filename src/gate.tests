@@ -46,10 +46,11 @@ test "each unknown counter is reported once for its metric, even if a window is 
     [canary_only, typo, both],
     "requests,{each(0, 9)},9 errors,0,",
   ) fails UnknownCounters {
-    all: [
+    all: Set.of([
       Unknown { metric: "typo", counter: Counter { window: :canary, name: "erors" } },
       Unknown { metric: "gap", counter: Counter { window: :baseline, name: "errors" } },
-    ],
+    ]),
+    declared: [],
   }
 }
 
@@ -150,4 +151,29 @@ test outcome_with_few_requests {
   "baseline.ms - canary.ms"     => :no_data(:too_few_requests(:canary))
   "baseline.ms / canary.errors" => :no_data(:too_few_requests(:baseline))
   "1 / canary.errors"           => :no_data(:no_interval(:divisor_may_be_zero))
+}
+
+const timeouts: List<Text> = [
+  "share timeouts of errors",
+  "share errors of calls",
+  "m = canary.timeouts within 0 to 1000",
+]
+
+test "a counter's whole chain of bases has to be known, but only in the window that's named" {
+  expect release_passes(findings_for(timeouts, "requests,900,9 timeouts,1, errors,2, calls,3,"))
+  expect findings_for(
+    timeouts,
+    "requests,900,9 timeouts,1,1 errors,2,2 calls,,3",
+  ) fails UnknownCounters {
+    all: Set.of([Unknown { metric: "m", counter: Counter { window: :canary, name: "calls" } }]),
+    declared: [],
+  }
+}
+
+test "the rules about squares and too few requests cover the bases too" {
+  rows = "timeouts,1,1 errors,2,2 calls,100,100"
+  squares = "{each("errors", "calls")}_squares,{each("", "0")},500"
+  expect findings_for(timeouts, "requests,900,9 {rows} {squares}") fails BrokenSquares { .. }
+  expect findings_for(timeouts, "requests,99,900 {rows}")[0].outcome
+    == :no_data(:too_few_requests(:canary))
 }

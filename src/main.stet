@@ -69,7 +69,10 @@ fn review_files(options: Options) -> List<Finding> {
   export = read_export(options.counters)
   gate.review(metrics_file, export, options.confidence) catch e {
     messages = match e {
-      UnknownCounters { all } => all.map(unknown => explain_unknown(unknown))
+      UnknownCounters { all, declared } => {
+        declared.map(name => explain_unknown_declared(name))
+          + all.map(unknown => explain_unknown(unknown))
+      }
       BrokenSquares { all } => all.map(broken => explain_broken(broken))
     }
 
@@ -79,6 +82,10 @@ fn review_files(options: Options) -> List<Finding> {
 
 fn explain_unknown(unknown: Unknown) -> Text {
   "{unknown.metric}: unknown counter {unknown.counter.full_name()}"
+}
+
+fn explain_unknown_declared(name: Str) -> Text {
+  "unknown counter {name}: it's declared, but there's no canary.{name} or baseline.{name}"
 }
 
 fn explain_broken(broken: Broken) -> Text {
@@ -93,7 +100,7 @@ fn print_error(message: Str) { Log.line("canary-ratio: {system.unquoted_line(mes
 
 spec fn deserves_to_pass(file: MetricsFile, export: Export, confidence: Confidence) -> Bool {
   file.metrics.size > 0 and every metric in file.metrics {
-    gate.is_within_tolerance(metric, export, sampling.z_score(confidence))
+    gate.is_within_tolerance(metric, file.declared, export, sampling.z_score(confidence))
   }
 }
 

@@ -264,6 +264,34 @@ test "any other - subtracts, and a dip below the band holds the release" with sc
   })
 }
 
+// Runs the tool on these lines of metrics. `rows` are the export's, with a space between them.
+fn run_on(lines: [Text], rows: Str, options: Str = "") -> CommandResult {
+  write_file("metrics", "{lines.join("\n")}\n")
+  write_file("counters", "{header}{rows.replace(" ", "\n")}\n")
+  run_command("metrics counters {options}".trim())
+}
+
+test "a base that a named window lacks is unknown" with scenarios {
+  lines: List<Text> = [
+    "amount db_ms per db_calls spread 1",
+    "db_ratio = (canary.db_ms / canary.requests) / (baseline.db_ms / baseline.requests) within 0 to 2",
+  ]
+  with_tool(() => {
+    expect run_on(lines, "requests,5000,5000 db_calls,400, db_ms,10000,9000")
+      == refused(["db_ratio: unknown counter baseline.db_calls"])
+  })
+}
+
+test "so is a declared name that both windows lack, even if no formula names it" with scenarios {
+  lines: List<Text> = ["share hits of lookups", "m = 1 within 0 to 1"]
+  with_tool(() => {
+    expect run_on(lines, "requests,9,9{each("", " hits,,")}") == refused([
+      "unknown counter hits: it's declared, but there's no canary.hits or baseline.hits",
+    ])
+    expect run_on(lines, "requests,9,9 hits,{each("5,", ",5")}").exit_code == 0
+  })
+}
+
 test "a report that can't be written is never a pass" with scenarios {
   with_tool(() => {
     process = start_command("metrics counters")
