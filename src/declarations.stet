@@ -42,6 +42,9 @@ fn refuse_loops(by_name: Map<Text, Declaration>) {
   }
 }
 
+// Returns none if the counter isn't declared.
+pub fn Declarations.kind_of(self, counter: Counter) -> Kind? { @by_name.get(counter.name)?.kind }
+
 // A base is in the same window. Returns none if the counter isn't declared.
 pub fn Declarations.base_of(self, counter: Counter) -> Counter? {
   claim match @by_name.get(counter.name) {

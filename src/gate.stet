@@ -1,6 +1,6 @@
 // The decision: which metrics pass, and whether the release does.
 import ./counters { Counter, Export, Window }
-import ./declarations { Declarations }
+import ./declarations { Declaration, Declarations }
 import ./interval { NoInterval }
 import ./metrics { Metric, MetricsFile }
 import ./sampling { Confidence }
@@ -54,7 +54,9 @@ spec fn has_unknown_counter(file: MetricsFile, export: Export) -> Bool {
 }
 
 spec fn names_broken_squares(metric: Metric, declared: Declarations, export: Export) -> Bool {
-  any counter in declared.named_by(metric.formula) { squares.flaw(counter, export) is not none }
+  any counter in declared.named_by(metric.formula) {
+    squares.flaw(counter, declared, export) is not none
+  }
 }
 
 spec fn has_no_requests(window: Window, export: Export) -> Bool {
@@ -69,6 +71,13 @@ spec fn lacks_own_squares(counter: Counter, export: Export) -> Bool {
   counter.name != "requests"
     and not has_no_requests(counter.window, export)
     and (has_squares(:canary, counter.name, export) or has_squares(:baseline, counter.name, export))
+    and not has_squares(counter.window, counter.name, export)
+}
+
+spec fn has_no_known_spread(counter: Counter, declared: Declarations, export: Export) -> Bool {
+  counter.name != "requests"
+    and not has_no_requests(counter.window, export)
+    and declared.by_name.get(counter.name) is some(Declaration { kind: :amount(none), .. })
     and not has_squares(counter.window, counter.name, export)
 }
 
@@ -151,11 +160,13 @@ pub fn review(file: MetricsFile, export: Export, confidence: Confidence) -> List
       and declared == unknown_declared(file.declared, export)
   }
 
-  // No counter is judged without its sum of squares if either window has one.
+  // No counter is judged without its sum of squares if either window has one, and nor is an amount
+  // without `spread`.
   claim if succeeds {
     every metric in file.metrics {
       every counter in file.declared.named_by(metric.formula) {
         not lacks_own_squares(counter, export)
+          and not has_no_known_spread(counter, file.declared, export)
       }
     }
   }
@@ -258,7 +269,9 @@ fn broken_squares(file: MetricsFile, export: Export) -> Set<Broken> {
   // Every broken one that a formula needs is reported, and no sound one is.
   claim every metric in file.metrics {
     every counter in file.declared.named_by(metric.formula) {
-      if squares.flaw(counter, export) is some(flaw) { result.has(Broken { counter, flaw }) }
+      if squares.flaw(counter, file.declared, export) is some(flaw) {
+        result.has(Broken { counter, flaw })
+      }
     }
   }
 
@@ -268,12 +281,16 @@ fn broken_squares(file: MetricsFile, export: Export) -> Set<Broken> {
     }
   }
 
-  claim every broken in result { squares.flaw(broken.counter, export) == broken.flaw }
+  claim every broken in result {
+    squares.flaw(broken.counter, file.declared, export) == broken.flaw
+  }
 
   var found = Set<Broken>()
   for metric in file.metrics {
     for counter in file.declared.named_by(metric.formula) {
-      if squares.flaw(counter, export) is some(flaw) { found.add(Broken { counter, flaw }) }
+      if squares.flaw(counter, file.declared, export) is some(flaw) {
+        found.add(Broken { counter, flaw })
+      }
     }
   }
 

@@ -177,3 +177,30 @@ test "the rules about squares and too few requests cover the bases too" {
   expect findings_for(timeouts, "requests,99,900 {rows}")[0].outcome
     == :no_data(:too_few_requests(:canary))
 }
+
+// In 100 calls, the least sum of squares is 10,000. It's 1,000,000 in one request.
+fn flaw_of(declaration: Str, requests: Int, calls: Int, squares: Str) -> Flaw? {
+  rows = "requests,{requests},9 calls,{calls},9 x,1000,9 x_squares,{squares}"
+  _ = findings_for([declaration, "m = canary.x within 0 to 1"], rows) catch BrokenSquares { all } {
+    return all.keys()[0].flaw
+  }
+
+  none
+}
+
+test flaw_of {
+  "amount x per calls", 5000, 100, "9900,"          => none
+  "amount x per calls", 5000, 100, "9899,"          => :too_small("calls")
+  "amount x per calls spread 2", 5000, 100, "9899," => :too_small("calls")
+  "amount x per calls", 1, 100, "9900,"             => none
+  "amount x per calls", 5000, 0, "0,"               => none
+  "amount x per calls", 5000, 100, ","              => :missing
+  "amount x per calls", 5000, 0, ","                => :missing
+  "amount x per calls", 0, 100, ","                 => none
+  "amount x per calls spread 1", 5000, 100, ","     => none
+  "amount x per calls spread 1", 5000, 100, ",9"    => :one_sided
+  "share x of calls", 5000, 2000, ","               => none
+  "share x of calls", 5000, 2000, ",9"              => :one_sided
+  "share x of calls", 5000, 2000, "198,"            => none
+  "share x of calls", 5000, 2000, "197,"            => :too_small("requests")
+}

@@ -92,7 +92,8 @@ fn explain_broken(broken: Broken) -> Text {
   name = "{broken.counter.full_name()}_squares"
   match broken.flaw {
     :one_sided => "{name} is missing, though the {broken.counter.window.other().name} has it"
-    :too_small => "{name} is too small to be possible for its total and requests"
+    :missing => "{name} is missing, and an amount needs it unless it's declared with a spread"
+    :too_small(per) => "{name} is too small to be possible for its total and {per}"
   }
 }
 

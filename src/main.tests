@@ -292,6 +292,17 @@ test "so is a declared name that both windows lack, even if no formula names it"
   })
 }
 
+test "an amount without a spread needs its squares, and they're held to its base" with scenarios {
+  with_tool(() => {
+    expect run_on(["amount ms per requests", mean_ms], "requests,1000,1000 ms,100000,100000")
+      == refused([
+        "canary.ms_squares is missing, and an amount needs it unless it's declared with a spread",
+      ])
+    expect run_on(["amount ms per calls", mean_ms], "requests,900,9 calls,9, ms,90, ms_squares,90,")
+      == refused(["canary.ms_squares is too small to be possible for its total and calls"])
+  })
+}
+
 test "a report that can't be written is never a pass" with scenarios {
   with_tool(() => {
     process = start_command("metrics counters")

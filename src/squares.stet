@@ -1,46 +1,71 @@
 // Whether a counter's sum of squares can be believed. A broken one would leave its interval too
 // narrow, since squares only ever widen an interval.
 import ./counters { Counter, Export, Total, requests_name }
+import ./declarations { Declaration, Declarations }
 import ./fraction { Fraction }
 
-pub type Flaw = one_sided | too_small
+// `missing` is for an amount without `spread`, whose squares both windows lack.
+pub type Flaw = one_sided | missing | too_small(per: Text)
 
-// The counter has to be in the export.
-pub fn flaw(counter: Counter, export: Export) -> Flaw? {
-  // A sum is measured against its own window's total and requests.
-  claim (result == :too_small)
-    == (counter.name != "requests"
-      and export.totals.get(Counter { ..counter, name: "requests" }) is some(requests)
-      and requests > 0.0
-      and export.totals.get(counter) is some(total)
-      and export.squares(counter) is some(sum)
-      and is_too_small(sum, total, requests))
-
-  requests = export.requests(counter.window)
-  if counter.name == requests_name or requests == 0.0 { return none }
-
-  if export.squares(counter) is some(sum) {
-    if is_too_small(sum, export.total(counter), requests) { :too_small } else { none }
+// The name of the counter whose items the squares are summed over.
+spec fn items_name(counter: Counter, declared: Declarations) -> Text {
+  if declared.by_name.get(counter.name) is some(Declaration { kind: :amount(_), base, .. }) {
+    base
   } else {
-    twin = Counter { ..counter, window: counter.window.other() }
-    if export.squares(twin) is none { none } else { :one_sided }
+    "requests"
   }
 }
 
-// The sum is least, at total * total / requests, if all requests added the same. The limit is 99%
+// The counter and its base have to be in the export.
+pub fn flaw(counter: Counter, declared: Declarations, export: Export) -> Flaw? {
+  // A sum is measured against its own window's total, and its base if it's an amount's, or else the
+  // requests.
+  claim (result is some(:too_small(_)))
+    == (counter.name != "requests"
+      and export.totals.get(Counter { ..counter, name: "requests" }) is some(requests)
+      and requests > 0.0
+      and export.totals.get(Counter { ..counter, name: items_name(counter, declared) })
+        is some(items)
+      and items > 0.0
+      and export.totals.get(counter) is some(total)
+      and export.squares(counter) is some(sum)
+      and is_too_small(sum, total, items))
+
+  if counter.name == requests_name or export.requests(counter.window) == 0.0 { return none }
+
+  if export.squares(counter) is some(sum) {
+    per = summed_over(counter, declared)
+    items = export.total(Counter { ..counter, name: per })
+    if items > 0.0 and is_too_small(sum, export.total(counter), items) {
+      :too_small(per)
+    } else {
+      none
+    }
+  } else if export.squares(Counter { ..counter, window: counter.window.other() }) is not none {
+    :one_sided
+  } else if declared.kind_of(counter) is some(:amount(none)) {
+    :missing
+  } else {
+    none
+  }
+}
+
+fn summed_over(counter: Counter, declared: Declarations) -> Text {
+  declaration = declared.by_name.get(counter.name) else return requests_name
+  if declaration.kind is :amount(_) { declaration.base } else { requests_name }
+}
+
+// The sum is least, at total * total / items, if all items added the same. The limit is 99%
 // of that, to allow for an exporter's rounding.
-pub fn is_too_small(sum: Total, total: Total, requests: Total) -> Bool {
-  require requests > 0.0
+pub fn is_too_small(sum: Total, total: Total, items: Total) -> Bool {
+  require items > 0.0
 
   // A tiny total's limit would round to zero.
   if sum == 0.0 { return total > 0.0 }
 
   // The limit is rounded just once, as the sum was when it was read, so that the two can be equal.
-  limit = as_written(0.99)
-      .times(as_written(total))
-      .times(as_written(total))
-      .over(as_written(requests))
-    else panic("there are requests")
+  limit = as_written(0.99).times(as_written(total)).times(as_written(total)).over(as_written(items))
+    else panic("there are items")
   sum < (limit.to_float() else F64.infinity())
 }
 
