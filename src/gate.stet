@@ -17,7 +17,8 @@ pub data UnknownCounters { all: Set<Unknown>, declared: List<Text> }
 
 // `counter` is the one that a formula names, and the flaw is in its sum of squares.
 pub data Broken { counter: Counter, flaw: Flaw }
-pub data BrokenSquares { all: Set<Broken> }
+pub data Oversized { share: Counter, base: Counter }
+pub data BrokenCounters { shares: Set<Oversized>, sums: Set<Broken> }
 
 pub type NoData = no_requests(Window) | too_few_requests(Window) | no_interval(NoInterval)
 pub type Outcome = measured(estimate: BasisPoints, bounds: Span) | no_data(NoData)
@@ -53,10 +54,18 @@ spec fn has_unknown_counter(file: MetricsFile, export: Export) -> Bool {
     or any name, _ in file.declared.by_name { is_in_neither_window(name, export) }
 }
 
-spec fn names_broken_squares(metric: Metric, declared: Declarations, export: Export) -> Bool {
+spec fn names_broken_counter(metric: Metric, declared: Declarations, export: Export) -> Bool {
   any counter in declared.named_by(metric.formula) {
-    squares.flaw(counter, declared, export) is not none
+    (exceeds_base(counter, declared, export) and not has_no_requests(counter.window, export))
+      or squares.flaw(counter, declared, export) is not none
   }
+}
+
+spec fn exceeds_base(counter: Counter, declared: Declarations, export: Export) -> Bool {
+  declared.by_name.get(counter.name) is some(Declaration { kind: :share, base, .. })
+    and export.totals.get(counter) is some(total)
+    and export.totals.get(Counter { ..counter, name: base }) is some(items)
+    and total > items
 }
 
 spec fn has_no_requests(window: Window, export: Export) -> Bool {
@@ -143,18 +152,22 @@ pub spec fn is_within_tolerance(
 }
 
 pub fn review(file: MetricsFile, export: Export, confidence: Confidence) -> List<Finding> {
-  // An unknown counter is refused, and failing that, a broken sum of squares is.
-  // Nothing else is, and nothing is computed first.
+  // An unknown counter is refused, and failing that, a share that's larger than its base or a
+  // broken sum of squares is. Nothing else is, and nothing is computed first.
   claim if has_unknown_counter(file, export) {
     fails UnknownCounters
-  } else if any metric in file.metrics { names_broken_squares(metric, file.declared, export) } {
-    fails BrokenSquares
+  } else if any metric in file.metrics { names_broken_counter(metric, file.declared, export) } {
+    fails BrokenCounters
   } else {
     succeeds
   }
 
   claim if fails { interval.compute never called }
-  claim if fails BrokenSquares { all } { identical(all, broken_squares(file, export)) }
+  claim if fails BrokenCounters { shares, sums } {
+    identical(shares, oversized_shares(file, export))
+      and identical(sums, broken_squares(file, export))
+  }
+
   claim if fails UnknownCounters { all, declared } {
     identical(all, unknown_counters(file, export))
       and declared == unknown_declared(file.declared, export)
@@ -210,6 +223,15 @@ pub fn review(file: MetricsFile, export: Export, confidence: Confidence) -> List
     }
   }
 
+  // Nor on a share that's larger than its base, however few requests or items there are.
+  claim if succeeds {
+    every i, metric in file.metrics {
+      every counter in file.declared.named_by(metric.formula) {
+        if exceeds_base(counter, file.declared, export) { not result[i].passes() }
+      }
+    }
+  }
+
   unknown = UnknownCounters {
     all: unknown_counters(file, export),
     declared: unknown_declared(file.declared, export),
@@ -217,8 +239,12 @@ pub fn review(file: MetricsFile, export: Export, confidence: Confidence) -> List
 
   if not unknown.all.is_empty() or not unknown.declared.is_empty() { fail unknown }
 
-  broken = broken_squares(file, export)
-  if not broken.is_empty() { fail BrokenSquares { all: broken } }
+  broken = BrokenCounters {
+    shares: oversized_shares(file, export),
+    sums: broken_squares(file, export),
+  }
+
+  if not broken.shares.is_empty() or not broken.sums.is_empty() { fail broken }
 
   z = sampling.z_score(confidence)
   file.metrics.map(metric => {
@@ -263,6 +289,33 @@ fn unknown_declared(declared: Declarations, export: Export) -> List<Text> {
     not export.has(Counter { window: :canary, name })
       and not export.has(Counter { window: :baseline, name })
   })
+}
+
+fn oversized_shares(file: MetricsFile, export: Export) -> Set<Oversized> {
+  // Every one that a formula names in a window with requests is reported, and no sound one is.
+  claim every metric in file.metrics {
+    every share in file.declared.named_by(metric.formula) {
+      if exceeds_base(share, file.declared, export) and not has_no_requests(share.window, export) {
+        file.declared.base_of(share) is some(base) and result.has(Oversized { share, base })
+      }
+    }
+  }
+
+  claim every oversized in result { exceeds_base(oversized.share, file.declared, export) }
+
+  var found = Set<Oversized>()
+  for metric in file.metrics {
+    for share in file.declared.named_by(metric.formula) {
+      if file.declared.kind_of(share) is some(:share)
+          and file.declared.base_of(share) is some(base)
+          and export.requests(share.window) > 0.0
+          and export.total(share) > export.total(base) {
+        found.add(Oversized { share, base })
+      }
+    }
+  }
+
+  found
 }
 
 fn broken_squares(file: MetricsFile, export: Export) -> Set<Broken> {

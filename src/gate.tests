@@ -173,7 +173,7 @@ test "a counter's whole chain of bases has to be known, but only in the window t
 test "the rules about squares and too few requests cover the bases too" {
   rows = "timeouts,1,1 errors,2,2 calls,100,100"
   squares = "{each("errors", "calls")}_squares,{each("", "0")},500"
-  expect findings_for(timeouts, "requests,900,9 {rows} {squares}") fails BrokenSquares { .. }
+  expect findings_for(timeouts, "requests,900,9 {rows} {squares}") fails BrokenCounters { .. }
   expect findings_for(timeouts, "requests,99,900 {rows}")[0].outcome
     == :no_data(:too_few_requests(:canary))
 }
@@ -181,8 +181,11 @@ test "the rules about squares and too few requests cover the bases too" {
 // In 100 calls, the least sum of squares is 10,000. It's 1,000,000 in one request.
 fn flaw_of(declaration: Str, requests: Int, calls: Int, squares: Str) -> Flaw? {
   rows = "requests,{requests},9 calls,{calls},9 x,1000,9 x_squares,{squares}"
-  _ = findings_for([declaration, "m = canary.x within 0 to 1"], rows) catch BrokenSquares { all } {
-    return all.keys()[0].flaw
+  _ = findings_for(
+    [declaration, "m = canary.x within 0 to 1"],
+    rows,
+  ) catch BrokenCounters { sums, .. } {
+    return sums.keys()[0].flaw
   }
 
   none
@@ -203,4 +206,13 @@ test flaw_of {
   "share x of calls", 5000, 2000, ",9"              => :one_sided
   "share x of calls", 5000, 2000, "198,"            => none
   "share x of calls", 5000, 2000, "197,"            => :too_small("requests")
+}
+
+test "a named share is refused exactly when it's larger than its base, in a window with requests" {
+  (calls, excess, requests) = (each(0.0, 0.5, 99.0, 5000.0), each(0.0, 1e-9, 1.0), each(0, 1, 900))
+  rows = "requests,900,{requests} calls,0,{calls} errors,9,{calls + excess} timeouts,0,0"
+  formula = each("baseline.errors", "baseline.timeouts", "baseline.calls")
+  lines = copy timeouts[..2] + ["m = {formula} within 0 to 1"]
+  is_broken = excess > 0.0 and requests > 0 and formula != "baseline.calls"
+  expect (findings_for(lines, rows).is_empty() catch BrokenCounters { .. } { true }) == is_broken
 }

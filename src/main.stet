@@ -2,7 +2,7 @@ import cli
 import io
 import system
 import ./counters { Export }
-import ./gate { Broken, BrokenSquares, Finding, Unknown, UnknownCounters }
+import ./gate { Broken, BrokenCounters, Finding, Oversized, Unknown, UnknownCounters }
 import ./interval
 import ./metrics { MetricsFile }
 import ./report
@@ -73,7 +73,10 @@ fn review_files(options: Options) -> List<Finding> {
         declared.map(name => explain_unknown_declared(name))
           + all.map(unknown => explain_unknown(unknown))
       }
-      BrokenSquares { all } => all.map(broken => explain_broken(broken))
+      BrokenCounters { shares, sums } => {
+        shares.map(oversized => explain_oversized(oversized))
+          + sums.map(broken => explain_broken(broken))
+      }
     }
 
     fail Refusal { messages }
@@ -86,6 +89,10 @@ fn explain_unknown(unknown: Unknown) -> Text {
 
 fn explain_unknown_declared(name: Str) -> Text {
   "unknown counter {name}: it's declared, but there's no canary.{name} or baseline.{name}"
+}
+
+fn explain_oversized(oversized: Oversized) -> Text {
+  "{oversized.share.full_name()} is larger than its base, {oversized.base.full_name()}"
 }
 
 fn explain_broken(broken: Broken) -> Text {
@@ -130,8 +137,8 @@ fn run(options: Options) -> u8 {
       and io.printed() == report.render(findings, options.confidence).bytes
   }
 
-  // Input is refused only if it can't be read, names an unknown counter or has a broken sum of
-  // squares, and then nothing is computed.
+  // Input is refused only if it can't be read, or has an unknown or broken counter, and then
+  // nothing is computed.
   claim (result == 2) == (read_metrics failed _ or read_export failed _ or gate.review failed _)
   claim if result == 2 {
     interval.compute never called and io.write_stdout never called

@@ -303,6 +303,26 @@ test "an amount without a spread needs its squares, and they're held to its base
   })
 }
 
+test "a share that's larger than its base is refused, with every other offender" with scenarios {
+  lines: List<Text> = [
+    "share hits of lookups",
+    "hits_per_request = canary.hits / canary.requests within 0 to 1",
+  ]
+  too_large = "canary.hits is larger than its base, canary.lookups"
+  with_tool(() => {
+    expect run_on(lines, "requests,1000,1000 lookups,40,40 hits,41,30") == refused([too_large])
+    expect run_on(
+      lines + ["gap = baseline.hits - canary.hits within 0 to 1"],
+      "requests,1000,1000 lookups,40,0 hits,41,30 hits_squares,41,",
+    )
+      == refused([
+        too_large,
+        "baseline.hits is larger than its base, baseline.lookups",
+        "baseline.hits_squares is missing, though the canary has it",
+      ])
+  })
+}
+
 test "a report that can't be written is never a pass" with scenarios {
   with_tool(() => {
     process = start_command("metrics counters")

@@ -121,7 +121,7 @@ fn bounds_of(formula: Str, export: Export, level: Level) -> (F64, F64) {
 fn expect_outcome(formula: Str, windows: Windows, level: Level, model: Limits?) {
   export = windows.export()
   if windows.refuses(formula) {
-    expect outcome_of(formula, export, level) fails gate.BrokenSquares { .. }
+    expect outcome_of(formula, export, level) fails gate.BrokenCounters { .. }
   } else if formula.contains("canary.x") and windows.canary.has_too_few_requests() {
     expect outcome_of(formula, export, level) == :no_data(:too_few_requests(:canary))
   } else if formula.contains("baseline.x") and windows.baseline.has_too_few_requests() {
