@@ -1,14 +1,16 @@
 // The decision: which metrics pass, and whether the release does.
 import ./counters { Counter, Export, Window }
 import ./declarations { Declaration, Declarations }
+import ./expression { Step }
 import ./interval { NoInterval }
 import ./metrics { Metric, MetricsFile }
 import ./sampling { Confidence }
 import ./squares { Flaw }
 import ./tolerance { BasisPoints, Span, lies_within }
 
-// With fewer, the high bound of a total such as a latency sum is much too low.
-const min_requests_for_sums = 100.0
+// With fewer requests or other items, the high bound of a total such as a latency sum is much too
+// low.
+const min_items_for_sums = 100.0
 
 pub data Unknown { metric: Text, counter: Counter }
 
@@ -20,7 +22,15 @@ pub data Broken { counter: Counter, flaw: Flaw }
 pub data Oversized { share: Counter, base: Counter }
 pub data BrokenCounters { shares: Set<Oversized>, sums: Set<Broken> }
 
-pub type NoData = no_requests(Window) | too_few_requests(Window) | no_interval(NoInterval)
+// Why an amount can't be measured.
+pub type Scarcity = too_few(base: Counter) | zero(amount: Counter)
+
+pub type NoData =
+  | no_requests(Window)
+  | too_few_requests(Window)
+  | scarce(Scarcity)
+  | no_interval(NoInterval)
+
 pub type Outcome = measured(estimate: BasisPoints, bounds: Span) | no_data(NoData)
 
 pub data Finding { name: Text, band: Span, outcome: Outcome }
@@ -116,6 +126,50 @@ spec fn has_too_few_requests(
   }
 }
 
+// Whether this step reads an amount of this window whose base is below 100, or whose total is 0.
+spec fn is_scarce(
+  step: Step<Counter>,
+  window: Window,
+  declared: Declarations,
+  export: Export,
+) -> Bool {
+  step is :variable(counter)
+    and counter.window == window
+    and declared.by_name.get(counter.name) is some(Declaration { kind: :amount(_), base, .. })
+    and export.totals.get(Counter { window, name: base }) is some(items)
+    and export.totals.get(counter) is some(total)
+    and (items < 100.0 or total == 0.0)
+}
+
+spec fn has_scarce_amount(
+  window: Window,
+  metric: Metric,
+  declared: Declarations,
+  export: Export,
+) -> Bool {
+  opaque
+  any step in metric.formula { is_scarce(step, window, declared, export) }
+}
+
+// The reason is about the formula's first such amount, and blames its base if that's below 100.
+spec fn is_first_scarcity(
+  reason: Scarcity,
+  window: Window,
+  metric: Metric,
+  declared: Declarations,
+  export: Export,
+) -> Bool {
+  opaque
+  any i, step in metric.formula {
+    is_scarce(step, window, declared, export)
+      and (every j in 0..i { not is_scarce(metric.formula[j], window, declared, export) })
+      and step is :variable(amount)
+      and declared.base_of(amount) is some(base)
+      and export.totals.get(base) is some(items)
+      and reason == if items < 100.0 { :too_few(base) } else { :zero(amount) }
+  }
+}
+
 // The outcome is this formula's own interval over this export, rounded outward, if it has one.
 spec fn is_outcome_of(
   outcome: Outcome,
@@ -130,6 +184,12 @@ spec fn is_outcome_of(
     outcome is :no_data(:too_few_requests(:canary))
   } else if has_too_few_requests(:baseline, metric, declared, export) {
     outcome is :no_data(:too_few_requests(:baseline))
+  } else if has_scarce_amount(:canary, metric, declared, export) {
+    outcome is :no_data(:scarce(reason))
+      and is_first_scarcity(reason, :canary, metric, declared, export)
+  } else if has_scarce_amount(:baseline, metric, declared, export) {
+    outcome is :no_data(:scarce(reason))
+      and is_first_scarcity(reason, :baseline, metric, declared, export)
   } else if interval.compute(metric.formula, export, z) returns exact {
     outcome is :measured(_, bounds) and tolerance.is_rounded_outward(bounds, exact.low, exact.high)
   } else {
@@ -147,6 +207,8 @@ pub spec fn is_within_tolerance(
   not has_empty_window(metric, export)
     and not has_too_few_requests(:canary, metric, declared, export)
     and not has_too_few_requests(:baseline, metric, declared, export)
+    and not has_scarce_amount(:canary, metric, declared, export)
+    and not has_scarce_amount(:baseline, metric, declared, export)
     and interval.compute(metric.formula, export, z) returns exact
     and tolerance.takes_in(metric.band, exact.low, exact.high)
 }
@@ -364,9 +426,32 @@ fn is_thin_window(window: Window, metric: Metric, declared: Declarations, export
   claim result == has_too_few_requests(window, metric, declared, export)
 
   requests = export.requests(window)
-  requests < min_requests_for_sums and declared.named_by(metric.formula).any(counter => {
+  requests < min_items_for_sums and declared.named_by(metric.formula).any(counter => {
     counter.window == window and export.total(counter) > requests
   })
+}
+
+fn first_scarcity(
+  window: Window,
+  metric: Metric,
+  declared: Declarations,
+  export: Export,
+) -> Scarcity? {
+  claim (result is not none) == has_scarce_amount(window, metric, declared, export)
+  claim if result is some(reason) { is_first_scarcity(reason, window, metric, declared, export) }
+
+  // No base is an amount, so the formula's own counters are the only ones to look at.
+  for step in metric.formula {
+    if step is :variable(amount)
+        and amount.window == window
+        and declared.kind_of(amount) is some(:amount(_))
+        and declared.base_of(amount) is some(base) {
+      if export.total(base) < min_items_for_sums { return :too_few(base) }
+      if export.total(amount) == 0.0 { return :zero(amount) }
+    }
+  }
+
+  none
 }
 
 fn measure(metric: Metric, declared: Declarations, export: Export, z: F64) -> Outcome {
@@ -379,6 +464,12 @@ fn measure(metric: Metric, declared: Declarations, export: Export, z: F64) -> Ou
   for window in [Window.canary, :baseline] {
     if is_thin_window(window, metric, declared, export) {
       return :no_data(:too_few_requests(window))
+    }
+  }
+
+  for window in [Window.canary, :baseline] {
+    if first_scarcity(window, metric, declared, export) is some(reason) {
+      return :no_data(:scarce(reason))
     }
   }
 

@@ -216,3 +216,32 @@ test "a named share is refused exactly when it's larger than its base, in a wind
   is_broken = excess > 0.0 and requests > 0 and formula != "baseline.calls"
   expect (findings_for(lines, rows).is_empty() catch BrokenCounters { .. } { true }) == is_broken
 }
+
+// `a` is per `calls`, and `b` is per request.
+fn reason_for(formula: Str, rows: Str) -> Text {
+  lines: List<Text> = [
+    "amount a per calls spread 1",
+    "amount b per requests spread 1",
+    "m = {formula} within 0 to 1",
+  ]
+  match findings_for(lines, rows)[0].outcome {
+    :measured(_, _) => "measured"
+    :no_data(:no_requests(window)) => "empty {window.name}"
+    :no_data(:too_few_requests(window)) => "thin {window.name}"
+    :no_data(:scarce(:too_few(base))) => "few {base.full_name()}"
+    :no_data(:scarce(:zero(amount))) => "no {amount.full_name()}"
+    :no_data(:no_interval(_)) => "no interval"
+  }
+}
+
+test reason_for {
+  "canary.a", "requests,100,9 calls,100,0 a,0.001,0 b,0,0"         => "measured"
+  "canary.a", "requests,900,9 calls,99.5,0 a,5,0 b,0,0"            => "few canary.calls"
+  "canary.a", "requests,900,9 calls,0,0 a,0,0 b,0,0"               => "few canary.calls"
+  "canary.a + canary.b", "requests,900,9 calls,99,0 a,5,0 b,0,0"   => "few canary.calls"
+  "canary.b + canary.a", "requests,900,9 calls,99,0 a,5,0 b,0,0"   => "no canary.b"
+  "baseline.a + canary.b", "requests,900,9 calls,9,9 a,5,5 b,0,0"  => "no canary.b"
+  "1 / baseline.a", "requests,900,900 calls,0,100 a,0,0 b,0,0"     => "no baseline.a"
+  "canary.b + baseline.a", "requests,900,9 calls,9,9 a,5,10 b,0,0" => "thin baseline"
+  "canary.b + baseline.a", "requests,900,0 calls,9,0 a,5,0 b,0,0"  => "empty baseline"
+}

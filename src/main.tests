@@ -323,6 +323,34 @@ test "a share that's larger than its base is refused, with every other offender"
   })
 }
 
+test "an amount has no data on fewer than 100 items, or with a total of 0" with scenarios {
+  lines: List<Text> = [
+    "amount db_ms per db_calls spread 1",
+    "amount queue_s per requests spread 2",
+    "amount unused per requests",
+    "db = canary.db_ms / canary.requests within 0 to 10",
+    "queue = canary.queue_s / canary.requests within 0 to 1",
+    "both = baseline.queue_s + canary.queue_s + canary.db_ms within 0 to 100000",
+    "per_call = baseline.db_ms / baseline.db_calls within 0 to 10",
+    "baseline_queue = baseline.queue_s / baseline.requests within 0 to 1",
+  ]
+  expected = """
+    metric          estimate  95% interval  tolerance              result
+    db                     -  -             0.0000 to 10.0000      no data: the canary has too few db_calls
+    queue                  -  -             0.0000 to 1.0000       no data: the canary has no queue_s
+    both                   -  -             0.0000 to 100000.0000  no data: the canary has no queue_s
+    per_call               -  -             0.0000 to 10.0000      no data: the baseline has too few db_calls
+    baseline_queue         -  -             0.0000 to 1.0000       no data: the baseline has too few requests
+
+    HOLD: 0 of 5 metrics passed
+
+    """
+  with_tool(() => {
+    expect run_on(lines, "requests,1000,50 db_calls,99,0 db_ms,990,0 queue_s,0,2.5 unused,7,")
+      == CommandResult { exit_code: 1, stdout: expected }
+  })
+}
+
 test "a report that can't be written is never a pass" with scenarios {
   with_tool(() => {
     process = start_command("metrics counters")

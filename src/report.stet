@@ -33,6 +33,8 @@ fn explain(reason: NoData) -> Text {
   match reason {
     :no_requests(window) => "the {window.name} has no requests"
     :too_few_requests(window) => "the {window.name} has too few requests"
+    :scarce(:too_few(base)) => "the {base.window.name} has too few {base.name}"
+    :scarce(:zero(amount)) => "the {amount.window.name} has no {amount.name}"
     :no_interval(:divisor_may_be_zero) => "a divisor could be zero"
     :no_interval(:overflow) => "the numbers are too large to compute with"
   }
