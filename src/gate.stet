@@ -190,7 +190,7 @@ spec fn is_outcome_of(
   } else if has_scarce_amount(:baseline, metric, declared, export) {
     outcome is :no_data(:scarce(reason))
       and is_first_scarcity(reason, :baseline, metric, declared, export)
-  } else if interval.compute(metric.formula, export, z) returns exact {
+  } else if interval.compute(metric.formula, declared, export, z) returns exact {
     outcome is :measured(_, bounds) and tolerance.is_rounded_outward(bounds, exact.low, exact.high)
   } else {
     outcome is :no_data(:no_interval(_))
@@ -209,7 +209,7 @@ pub spec fn is_within_tolerance(
     and not has_too_few_requests(:baseline, metric, declared, export)
     and not has_scarce_amount(:canary, metric, declared, export)
     and not has_scarce_amount(:baseline, metric, declared, export)
-    and interval.compute(metric.formula, export, z) returns exact
+    and interval.compute(metric.formula, declared, export, z) returns exact
     and tolerance.takes_in(metric.band, exact.low, exact.high)
 }
 
@@ -473,7 +473,7 @@ fn measure(metric: Metric, declared: Declarations, export: Export, z: F64) -> Ou
     }
   }
 
-  exact = interval.compute(metric.formula, export, z) catch reason {
+  exact = interval.compute(metric.formula, declared, export, z) catch reason {
     return :no_data(:no_interval(reason))
   }
 

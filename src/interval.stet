@@ -1,10 +1,12 @@
 // A formula's confidence interval: its least and greatest value over the plausible totals.
 import big { Integer }
-import ./counters { Counter, Export, Window, requests_name }
+import ./counters { Counter, Export, Total, Window, requests_name }
+import ./declarations { Declarations }
 import ./expression { Constant, Expression, Step }
 import ./extremes
+import ./factors { Factor }
 import ./fraction { Fraction }
-import ./sampling { Uncertain }
+import ./sampling { Anchored, Uncertain }
 
 // These are exact, and haven't been rounded yet. `estimate` is the value at the observed totals.
 pub data Interval { estimate: Fraction, low: Fraction, high: Fraction }
@@ -15,10 +17,16 @@ pub spec fn Interval.takes_in(self, value: Fraction) -> Bool {
 
 pub type NoInterval = divisor_may_be_zero | overflow
 
-// Each counter in the formula has to be in the export, in a window that has requests.
-pub fn compute(formula: [Step<Counter>], export: Export, z: F64) -> Interval {
+// Each counter that the formula names has to be in the export, in a window that has requests, and
+// no share may be larger than its base.
+pub fn compute(
+  formula: [Step<Counter>],
+  declared: Declarations,
+  export: Export,
+  z: F64,
+) -> Interval {
   claim if succeeds {
-    plausible_range(formula, export, z) returns range and result == range
+    plausible_range(formula, declared, export, z) returns range and result == range
   }
 
   claim if succeeds { result.takes_in(result.estimate) }
@@ -26,17 +34,19 @@ pub fn compute(formula: [Step<Counter>], export: Export, z: F64) -> Interval {
   // There's no interval if that of any divisor takes in zero.
   claim if succeeds {
     every divisor in expression.divisors(formula) {
-      plausible_range(divisor, export, z) returns range
+      plausible_range(divisor, declared, export, z) returns range
         and (range.low.numerator.value() > 0 or range.high.numerator.value() < 0)
     }
   }
 
   // Near a zero divisor the formula has no bounds, however tame it looks at the observed totals.
   for divisor in expression.divisors(formula) {
-    if plausible_range(divisor, export, z).reaches_zero() { fail NoInterval.divisor_may_be_zero }
+    if plausible_range(divisor, declared, export, z).reaches_zero() {
+      fail NoInterval.divisor_may_be_zero
+    }
   }
 
-  plausible_range(formula, export, z)
+  plausible_range(formula, declared, export, z)
 }
 
 // A square touches zero without crossing it, and the search only gets very near to such a point. So
@@ -51,18 +61,24 @@ fn Interval.reaches_zero(self) -> Bool {
   @low.plus(slack.negated()).sign() <= 0 <= @high.plus(slack).sign()
 }
 
-fn plausible_range(formula: [Step<Counter>], export: Export, z: F64) -> Interval {
+fn plausible_range(
+  formula: [Step<Counter>],
+  declared: Declarations,
+  export: Export,
+  z: F64,
+) -> Interval {
   claim if succeeds { result.takes_in(result.estimate) }
 
   // It takes in the exact value at each point that the search of this formula's model found.
-  claim if succeeds and Model.of(formula, export, z) returns model {
+  claim if succeeds
+      and Model.of(factors.expand(formula, declared, export), declared, export, z) returns model {
     extremes.candidates(model.expression, model.variables) returns points
       and every point in points {
         model.exact_value(point) returns value and result.takes_in(value)
       }
   }
 
-  model = Model.of(formula, export, z)
+  model = Model.of(factors.expand(formula, declared, export), declared, export, z)
   estimate = model.exact_value(model.variables.map(variable => variable.observed))
   points = extremes.candidates(model.expression, model.variables) catch extremes.Overflow {} {
     fail NoInterval.overflow
@@ -87,7 +103,7 @@ fn Interval.spanning(estimate: Fraction, values: [Fraction]) -> Interval {
 }
 
 // The independent things that chance acts on.
-type Source = traffic(Window) | at_same_traffic(Counter)
+type Source = traffic(Window) | at_same_traffic(Counter) | at_same_base(Counter)
 
 // A formula that's rewritten over its sources. `indexes` gives each one's place in `variables`.
 type Model {
@@ -97,10 +113,16 @@ type Model {
 }
 
 // A source's limits come from its own window's totals, and never from the other window's.
-spec fn has_limits_of(variable: Uncertain, source: Source, export: Export, z: F64) -> Bool {
+spec fn has_limits_of(
+  variable: Uncertain,
+  source: Source,
+  declared: Declarations,
+  export: Export,
+  z: F64,
+) -> Bool {
   window = match source {
     :traffic(own) => own
-    :at_same_traffic(counter) => counter.window
+    :at_same_traffic(counter) | :at_same_base(counter) => counter.window
   }
 
   requests = export.totals.get(Counter { window, name: "requests" }) else return false
@@ -108,12 +130,14 @@ spec fn has_limits_of(variable: Uncertain, source: Source, export: Export, z: F6
     :traffic(_) => identical(variable, sampling.traffic(requests, z))
     :at_same_traffic(counter) => export.totals.get(counter) is some(total)
       and identical(variable, sampling.at_same_traffic(total, requests, z, export.squares(counter)))
+    :at_same_base(counter) =>
+      identical(variable, at_same_base(counter, declared, export, z).distance)
   }
 }
 
-spec fn Model.describes(self, export: Export, z: F64) -> Bool {
+spec fn Model.describes(self, declared: Declarations, export: Export, z: F64) -> Bool {
   every source, index in @indexes {
-    index < @variables.size and has_limits_of(@variables[index], source, export, z)
+    index < @variables.size and has_limits_of(@variables[index], source, declared, export, z)
   }
 }
 
@@ -129,35 +153,73 @@ spec fn Model.has_counter_at(self, at: Int, counter: Counter, export: Export) ->
     and @reads(steps[at + 1], :traffic(counter.window))
     and steps[at + 2] is :apply(:multiply)
     and if counter.name == "requests" {
-      steps[at] is :constant(constant)
-        and export.totals.get(counter) is some(requests)
-        and identical(constant.nearest, requests)
-        and Fraction.from_float(requests) == constant.exact
+      export.totals.get(counter) is some(requests) and is_constant(steps[at], requests)
     } else {
       @reads(steps[at], :at_same_traffic(counter))
     }
 }
 
-spec fn Model.has_step_at(self, at: Int, step: Step<Counter>, export: Export) -> Bool {
+spec fn is_constant(step: Step<Size>, number: F64) -> Bool {
+  step is :constant(constant)
+    and identical(constant.nearest, number)
+    and Fraction.from_float(number) == constant.exact
+}
+
+// The five steps from `at` are this counter's total, divided by its base's observed one.
+spec fn Model.has_figure_at(
+  self,
+  at: Int,
+  counter: Counter,
+  declared: Declarations,
+  export: Export,
+  z: F64,
+) -> Bool {
+  steps = @expression.steps
+  total = at_same_base(counter, declared, export, z)
+  0 <= at
+    and at + 5 <= steps.size
+    and is_constant(steps[at], total.anchor)
+    and @reads(steps[at + 1], :at_same_base(counter))
+    and steps[at + 2] is :apply(operator)
+    and operator == total.operator
+    and declared.base_of(counter) is some(base)
+    and export.totals.get(base) is some(items)
+    and is_constant(steps[at + 3], items)
+    and steps[at + 4] is :apply(:divide)
+}
+
+spec fn Model.has_step_at(
+  self,
+  at: Int,
+  step: Step<Factor>,
+  declared: Declarations,
+  export: Export,
+  z: F64,
+) -> Bool {
   steps = @expression.steps
   0 <= at < steps.size and match step {
     :constant(written) => steps[at] is :constant(constant) and identical(constant, written)
     :apply(written) => steps[at] is :apply(operator) and operator == written
-    :variable(counter) => @has_counter_at(at, counter, export)
+    :variable(:count(counter)) => @has_counter_at(at, counter, export)
+    :variable(:figure(counter)) => @has_figure_at(at, counter, declared, export, z)
   }
 }
 
-spec fn rewritten_size(formula: [Step<Counter>]) -> Int {
-  formula.sum(step => if step is :variable(_) { 3 } else { 1 })
+spec fn rewritten_size(formula: [Step<Factor>]) -> Int {
+  formula.sum(step => match step {
+    :variable(:count(_)) => 3
+    :variable(:figure(_)) => 5
+    else => 1
+  })
 }
 
-fn Model.of(formula: [Step<Counter>], export: Export, z: F64) -> Model {
-  claim if succeeds { result.describes(export, z) }
+fn Model.of(formula: [Step<Factor>], declared: Declarations, export: Export, z: F64) -> Model {
+  claim if succeeds { result.describes(declared, export, z) }
 
-  // It has the formula's own numbers, operators and counters, in their order, and nothing else.
+  // It has the formula's own numbers, operators and factors, in their order, and nothing else.
   claim if succeeds {
     result.expression.steps.size == rewritten_size(formula) and every i, step in formula {
-      result.has_step_at(rewritten_size(formula[..i]), step, export)
+      result.has_step_at(rewritten_size(formula[..i]), step, declared, export, z)
     }
   }
 
@@ -165,13 +227,14 @@ fn Model.of(formula: [Step<Counter>], export: Export, z: F64) -> Model {
   for done, step in formula {
     invariant model.expression.steps.size == rewritten_size(formula[..done])
     invariant every i in 0..done {
-      model.has_step_at(rewritten_size(formula[..i]), formula[i], export)
+      model.has_step_at(rewritten_size(formula[..i]), formula[i], declared, export, z)
     }
 
     match step {
       :constant(constant) => model.expression.steps.push(:constant(constant))
       :apply(operator) => model.expression.steps.push(:apply(operator))
-      :variable(counter) => model.add_counter(counter, export, z)
+      :variable(:count(counter)) => model.add_counter(counter, export, z)
+      :variable(:figure(counter)) => model.add_figure(counter, declared, export, z)
     }
   }
 
@@ -180,21 +243,28 @@ fn Model.of(formula: [Step<Counter>], export: Export, z: F64) -> Model {
 
 // A counter becomes its total at the observed traffic, times its window's traffic factor.
 fn Model.add_counter(edit self, counter: Counter, export: Export, z: F64) {
-  claim if succeeds and (old self).describes(export, z) { @describes(export, z) }
+  claim if succeeds {
+    every declared: Declarations {
+      if (old self).describes(declared, export, z) { @describes(declared, export, z) }
+    }
+  }
+
   claim if succeeds {
     @expression.steps.size == (old @expression.steps).size + 3
       and @has_counter_at((old @expression.steps).size, counter, export)
   }
 
   claim if succeeds {
-    every at: Int, step: Step<Counter> {
-      if (old self).has_step_at(at, step, export) { @has_step_at(at, step, export) }
+    every at: Int, step: Step<Factor>, declared: Declarations {
+      if (old self).has_step_at(at, step, declared, export, z) {
+        @has_step_at(at, step, declared, export, z)
+      }
     }
   }
 
   requests = export.requests(counter.window)
   if counter.name == requests_name {
-    @expression.steps.push(:constant(Constant { exact: exact(requests), nearest: requests }))
+    @add_constant(requests)
   } else {
     total = export.total(counter)
     variable = sampling.at_same_traffic(total, requests, z, export.squares(counter))
@@ -203,6 +273,45 @@ fn Model.add_counter(edit self, counter: Counter, export: Export, z: F64) {
 
   @add_variable(:traffic(counter.window), sampling.traffic(requests, z))
   @expression.steps.push(:apply(:multiply))
+}
+
+// A figure becomes its counter's total at the observed base, divided by that base.
+fn Model.add_figure(edit self, counter: Counter, declared: Declarations, export: Export, z: F64) {
+  claim if succeeds and (old self).describes(declared, export, z) {
+    @describes(declared, export, z)
+  }
+
+  claim if succeeds {
+    @expression.steps.size == (old @expression.steps).size + 5
+      and @has_figure_at((old @expression.steps).size, counter, declared, export, z)
+  }
+
+  claim if succeeds {
+    every at: Int, step: Step<Factor> {
+      if (old self).has_step_at(at, step, declared, export, z) {
+        @has_step_at(at, step, declared, export, z)
+      }
+    }
+  }
+
+  total = at_same_base(counter, declared, export, z)
+  @add_constant(total.anchor)
+  @add_variable(:at_same_base(counter), total.distance)
+  @expression.steps.push(:apply(total.operator))
+  @add_constant(base_total(counter, declared, export))
+  @expression.steps.push(:apply(:divide))
+}
+
+fn at_same_base(counter: Counter, declared: Declarations, export: Export, z: F64) -> Anchored {
+  sampling.share(export.total(counter), base_total(counter, declared, export), z)
+}
+
+fn base_total(counter: Counter, declared: Declarations, export: Export) -> Total {
+  export.total(declared.base_of(counter) else panic("only a declared counter has a figure"))
+}
+
+fn Model.add_constant(edit self, number: F64) {
+  @expression.steps.push(:constant(Constant { exact: exact(number), nearest: number }))
 }
 
 // A source that appears twice is one variable, so that its errors can cancel or reinforce.

@@ -1,17 +1,19 @@
 import random
+import ./fixtures
 import ./metrics
 import ./tolerance
 
 const z_95 = 1.959963984540054
 
 // `rows` are the export's, with a space between them.
-fn interval_of(formula: Str, rows: Str) -> Interval {
+fn interval_of(formula: Str, rows: Str, declarations: Str = "") -> Interval {
   export = counters.parse("counter,canary,baseline\n{rows.replace(" ", "\n")}\n")
-  compute(metrics.parse("m = {formula} within 0 to 1").metrics[0].formula, export, z_95)
+  file = metrics.parse("{declarations}\nm = {formula} within 0 to 1")
+  compute(file.metrics[0].formula, file.declared, export, z_95)
 }
 
-fn bounds(formula: Str, rows: Str) -> Text {
-  interval = interval_of(formula, rows)
+fn bounds(formula: Str, rows: Str, declarations: Str = "") -> Text {
+  interval = interval_of(formula, rows, declarations)
   span = tolerance.round_outward(interval.low, interval.high)
   "{span.low.decimal()} {span.high.decimal()}"
 }
@@ -238,4 +240,55 @@ test "with its sum of squares, a long-tailed latency's interval holds the true m
   }
 
   expect 460 <= hits <= 490
+}
+
+const hit_rate = "canary.hits / canary.lookups"
+const hits_of_lookups = "share hits of lookups"
+
+fn hit_rate_bounds(hits: Int, lookups: Int) -> Text {
+  bounds(hit_rate, "requests,500,1 lookups,{lookups},0 hits,{hits},0", hits_of_lookups)
+}
+
+// The first two are from Newcombe's paper of 1998, which gives 0.2553 to 0.3662 and 0.0624 to
+// 0.1605.
+test hit_rate_bounds {
+  81, 263  => "0.2552 0.3663"
+  15, 148  => "0.0623 0.1605"
+  182, 263 => "0.6337 0.7448"
+  0, 100   => "0.0000 0.0370"
+  100, 100 => "0.9630 1.0000"
+}
+
+test "a share's squares only count where its base is below 100, and it's as if undeclared" {
+  lookups = each(99.5, 100.0)
+  rows = "requests,500,1 lookups,{lookups},0 hits,60,0"
+  squared = bounds(hit_rate, "{rows} hits_squares,3000,0", hits_of_lookups)
+  expect (squared == bounds(hit_rate, rows, hits_of_lookups)) == (lookups == 100.0)
+  expect (squared == bounds(hit_rate, "{rows} hits_squares,3000,0")) == (lookups < 100.0)
+}
+
+fn expect_ratio_from_0_to_1(total: F64, base: F64) {
+  (base_name, least) = each(("requests", 0.0), ("lookups", 100.0))
+  rows = "requests,{base + least},1 lookups,{base + least},0 hits,{total + each(0.0, least)},0"
+  interval = interval_of("canary.hits / canary.{base_name}", rows, "share hits of {base_name}")
+  expect interval.low.sign() >= 0 and not fixtures.exact("1").is_less_than(interval.high)
+}
+
+test "a share's ratio to its base stays from 0 to 1, even before rounding" (a: u16, b: u16) {
+  scale = each(0.1, 1.0, 1e9)
+  expect_ratio_from_0_to_1(F64(a) * scale, (F64(a) + F64(b)) * scale + each(0.1, 1.0))
+}
+
+test "so does that of a share that's nearly or exactly none or all of its base" {
+  base = each(0.3, 1.0, 3.3, 50_000.0, 1e17, 1e300)
+  expect_ratio_from_0_to_1(base * each(0.0, 1e-300, 3e-16, 0.5, 1.0 - F64.epsilon(), 1.0), base)
+}
+
+test "a share that's all of its base isn't lost beside a large term, or in a huge base" {
+  rows = "requests,{each("1000", "1e15")},1"
+  rows_of_all = "{rows} {rows.replace("requests", "a")} {rows.replace("requests", "b")}"
+  (large, shares) = ("1{"0".repeat(30)}", "share a of requests\nshare b of requests")
+  misses = "(canary.requests - canary.a) * (canary.requests - canary.b)"
+  expect bounds("{large} + {misses} - {large}", rows_of_all, shares)
+    == bounds("canary.a * canary.b", "{rows} a,0,0 b,0,0", shares)
 }

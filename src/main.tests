@@ -351,6 +351,55 @@ test "an amount has no data on fewer than 100 items, or with a total of 0" with 
   })
 }
 
+test "a share of the requests has the Wilson interval, however few they are" with scenarios {
+  lines: List<Text> = [
+    "share ok of requests  # each request succeeds or doesn't",
+    "success = canary.ok / canary.requests within 0.99 to 1",
+    "share = baseline.ok / baseline.requests within 0.7 to 1",
+    "amount = baseline.errors / baseline.requests within 0 to 0.3",
+    "share errors of requests",
+  ]
+  expected = """
+    metric   estimate  95% interval      tolerance         result
+    success    0.9989  0.9985 to 0.9992  0.9900 to 1.0000  pass
+    share      1.0000  0.7224 to 1.0000  0.7000 to 1.0000  pass
+    amount     0.0000  0.0000 to 0.2776  0.0000 to 0.3000  pass
+
+    PASS: 3 of 3 metrics passed
+
+    """
+  with_tool(() => {
+    expect run_on(lines, "requests,50000,10 ok,49945,10 errors,55,0")
+      == CommandResult { stdout: expected }
+  })
+}
+
+test "a share of another counter varies with it, unless that's below 100" with scenarios {
+  lines: List<Text> = [
+    "share hits of lookups",
+    "share errors of requests",
+    "share timeouts of errors",
+    "hit_rate = canary.hits / canary.lookups within 0.94 to 1",
+    "hits_per_request = canary.hits / canary.requests within 4 to 5",
+    "other_errors = 1000 * (canary.errors - canary.timeouts) / canary.requests within 0 to 10",
+    "baseline_other = 1000 * (baseline.errors - baseline.timeouts) / baseline.requests within 0 to 10",
+  ]
+  rows = "requests,2000,2000 lookups,10000,10000 hits,9520,9400 errors,100,99 timeouts,90,90"
+  expected = """
+    metric            estimate  95% interval        tolerance          result
+    hit_rate            0.9520  0.9476 to 0.9561    0.9400 to 1.0000   pass
+    hits_per_request    4.7600  4.5548 to 4.9743    4.0000 to 5.0000   pass
+    other_errors        5.0000  2.7082 to 9.1104    0.0000 to 10.0000  pass
+    baseline_other      4.5000  -8.9702 to 17.8599  0.0000 to 10.0000  fail
+
+    HOLD: 3 of 4 metrics passed
+
+    """
+  with_tool(() => {
+    expect run_on(lines, rows) == CommandResult { exit_code: 1, stdout: expected }
+  })
+}
+
 test "a report that can't be written is never a pass" with scenarios {
   with_tool(() => {
     process = start_command("metrics counters")

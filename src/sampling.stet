@@ -1,5 +1,6 @@
 // The statistical model: how far chance alone could have moved a total.
 import ./counters { Total }
+import ./expression { Operator }
 
 // In percent. The lower limit refuses 0.95, which would otherwise give a very narrow interval.
 pub type Confidence = F64 where 50.0 <= it < 100.0, "must be a percentage from 50 to below 100"
@@ -50,4 +51,30 @@ pub fn at_same_traffic(total: Total, requests: Total, z: F64, squares: Total? = 
 
   count = count_of_events(total / event_size, z)
   Uncertain { observed: total, down: count.down * event_size, up: count.up * event_size }
+}
+
+// How a total could differ if its base were the same: `anchor`, plus or minus `distance`.
+pub data Anchored { anchor: F64, operator: Operator, distance: Uncertain }
+
+// What varies is the smaller of the share and the rest of its base. So floats can't take it past 0
+// or its whole base, and it reaches further up than down, as the search expects of any count.
+pub fn share(total: Total, base: Total, z: F64) -> Anchored {
+  require base > 0.0, total <= base
+
+  rest = base - total
+  if total <= rest {
+    Anchored { anchor: 0.0, operator: :add, distance: count_among(total, base, z) }
+  } else {
+    Anchored { anchor: base, operator: :subtract, distance: count_among(rest, base, z) }
+  }
+}
+
+// The Wilson score interval, as a number of items. `count` is at most half of them.
+fn count_among(count: F64, items: F64, z: F64) -> Uncertain {
+  (rate, weight) = (count / items, items / (items + z * z))
+  up = weight * (z * z * (0.5 - rate) + z * (count * (1.0 - rate) + z * z / 4.0).sqrt())
+
+  // The two limits multiply to weight * count², which gives a low one that's never below zero.
+  low = count * weight * (count / (count + up))
+  Uncertain { observed: count, down: count - low, up }
 }
