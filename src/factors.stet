@@ -37,10 +37,8 @@ fn expand_step(step: Step<Counter>, declared: Declarations, export: Export) -> L
 
 spec fn has_figure(counter: Counter, declared: Declarations, export: Export) -> Bool {
   Declaration { kind, base, .. } = declared.by_name.get(counter.name) else return false
-  kind is :share
-    and (base == "requests"
-      or not (export.totals.get(Counter { ..counter, name: base }) is some(items)
-        and items < 100.0))
+  has_few = export.totals.get(Counter { ..counter, name: base }) is some(items) and items < 100.0
+  not (kind is :share and base != "requests" and has_few)
 }
 
 spec fn is_factor_of(step: Step<Factor>, counter: Counter?) -> Bool {
@@ -85,6 +83,6 @@ fn product_for(counter: Counter, declared: Declarations, export: Export) -> List
 // Returns none if the counter is measured as an undeclared one.
 fn base_of_figure(counter: Counter, declared: Declarations, export: Export) -> Counter? {
   base = try declared.base_of(counter)
-  has_enough = base.name == requests_name or export.total(base) >= min_base_for_shares
-  if declared.kind_of(counter) is some(:share) and has_enough { base } else { none }
+  has_few = base.name != requests_name and export.total(base) < min_base_for_shares
+  if declared.kind_of(counter) is some(:share) and has_few { none } else { base }
 }

@@ -17,8 +17,8 @@ pub spec fn Interval.takes_in(self, value: Fraction) -> Bool {
 
 pub type NoInterval = divisor_may_be_zero | overflow
 
-// Each counter that the formula names has to be in the export, in a window that has requests, and
-// no share may be larger than its base.
+// Each counter that the formula names has to be in the export, in a window that has requests. No
+// share may be larger than its base, and no amount or its base may be 0.
 pub fn compute(
   formula: [Step<Counter>],
   declared: Declarations,
@@ -303,7 +303,11 @@ fn Model.add_figure(edit self, counter: Counter, declared: Declarations, export:
 }
 
 fn at_same_base(counter: Counter, declared: Declarations, export: Export, z: F64) -> Anchored {
-  sampling.share(export.total(counter), base_total(counter, declared, export), z)
+  (total, base) = (export.total(counter), base_total(counter, declared, export))
+  match declared.kind_of(counter) else panic("only a declared counter has a figure") {
+    :share => sampling.share(total, base, z)
+    :amount(spread) => sampling.amount(total, base, z, spread else 1.0, export.squares(counter))
+  }
 }
 
 fn base_total(counter: Counter, declared: Declarations, export: Export) -> Total {

@@ -292,3 +292,72 @@ test "a share that's all of its base isn't lost beside a large term, or in a hug
   expect bounds("{large} + {misses} - {large}", rows_of_all, shares)
     == bounds("canary.a * canary.b", "{rows} a,0,0 b,0,0", shares)
 }
+
+// The canary's amount is `canary` in 100 calls, and the baseline's is 1,000 in 5,000.
+fn amount_ratio(formula: Str, spread: Str, canary: Int, squares: Int?, exponent: Int) -> Interval {
+  var rows = "requests,5000,90000 calls,100,5000 ms,{canary}e{exponent},1000e{exponent}"
+  if squares is some(sum) {
+    rows.add(" ms_squares,{sum}e{2 * exponent},900e{2 * exponent}")
+  }
+
+  interval_of(formula, rows, "amount ms per calls spread {spread}")
+}
+
+fn expect_same_in_unit(formula: Str, spread: Str, canary: Int, squares: Int?, exponent: Int) {
+  plain = amount_ratio(formula, spread, canary, squares, 0)
+  scaled = amount_ratio(formula, spread, canary, squares, exponent)
+  expect (float(scaled.low) - float(plain.low)).abs() < 0.0001
+  expect (float(scaled.high) - float(plain.high)).abs() < 0.0001
+}
+
+const mean_ratio = "(canary.ms / canary.calls) / (baseline.ms / baseline.calls)"
+const total_ratio = "canary.ms / baseline.ms"
+
+test "an amount's unit doesn't move its ratio's bounds" (size: u16, tail: u8, exponent: i8) {
+  canary = Int(size) + 1
+  squares = canary * canary * (Int(tail) + 1) / 100 + 1
+  expect_same_in_unit(
+    each(latency_ratio, mean_ratio, total_ratio),
+    "0.5",
+    canary,
+    squares,
+    exponent,
+  )
+}
+
+test "nor does a unit that's near the ends of a float's range, with any spread" {
+  formula = each(latency_ratio, mean_ratio, total_ratio)
+  (spread, exponent) = (each("0.000000000001", "1", "100"), each(-300, -170, -3, 170, 300))
+  expect_same_in_unit(formula, spread, 25, none, exponent)
+}
+
+test "a tiny spread gives a narrow interval, and not an overflow" {
+  rows = "requests,1e9,1 bytes,1e21,0"
+  amount = "amount bytes per requests spread 0.{"0".repeat(each(12, 30, 400))}1"
+  expect bounds("0.00005 + canary.bytes / canary.requests", rows, amount)
+    == "1000000000000.0000 1000000000000.0001"
+}
+
+test "with one database call in 50 requests, a 95% interval holds the truth about 95% of the time" {
+  (formula, truth) = each(
+    ("canary.ms / canary.calls", 100.0),
+    ("canary.ms / canary.requests", 2.0),
+    ("canary.slow / canary.calls", F64(-1).exp()),
+    ("(canary.calls - canary.slow) / canary.requests", 0.02 * (1.0 - F64(-1).exp())),
+  )
+
+  declarations = "share calls of requests\nshare slow of calls\namount ms per calls spread 1"
+  var rng = random.new(3), hits = 0
+  for _ in 0..500 {
+    var times = List<F64>()
+    for _ in 0..10_000 {
+      if rng.chance(0.02) { times.push(-100.0 * (1.0 - rng.float()).ln()) }
+    }
+
+    rows = "requests,10000,1 calls,{times.size},0 ms,{times.sum()},0"
+    interval = interval_of(formula, "{rows} slow,{times.count(ms => ms > 100.0)},0", declarations)
+    if float(interval.low) <= truth <= float(interval.high) { hits += 1 }
+  }
+
+  expect 460 <= hits <= 490
+}

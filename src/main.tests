@@ -400,6 +400,54 @@ test "a share of another counter varies with it, unless that's below 100" with s
   })
 }
 
+test "an amount has the same interval in seconds and in milliseconds" with scenarios {
+  lines: List<Text> = [
+    "amount seconds per requests",
+    "amount ms per requests",
+    "in_seconds = (canary.seconds / canary.requests) / (baseline.seconds / baseline.requests) within 0.9 to 1.05",
+    "in_ms = (canary.ms / canary.requests) / (baseline.ms / baseline.requests) within 0.9 to 1.05",
+  ]
+  rows = "requests,50000,950000 seconds,1020,19000 seconds_squares,104,400"
+    + " ms,1020000,19000000 ms_squares,104000000,400000000"
+  expected = """
+    metric      estimate  99% interval      tolerance         result
+    in_seconds    1.0200  0.9966 to 1.0440  0.9000 to 1.0500  pass
+    in_ms         1.0200  0.9966 to 1.0440  0.9000 to 1.0500  pass
+
+    PASS: 2 of 2 metrics passed
+
+    """
+  with_tool(() => {
+    expect run_on(lines, rows, "--confidence 99") == CommandResult { stdout: expected }
+  })
+}
+
+test "an amount varies with its base, by the larger of its spread and its squares" with scenarios {
+  lines: List<Text> = [
+    "amount db_ms per db_calls spread 1.5",
+    "amount bytes per chunks spread 0.5",
+    "per_call = canary.db_ms / canary.db_calls within 0 to 140",
+    "per_request = canary.db_ms / canary.requests within 0 to 2.2",
+    "chunk = canary.bytes / canary.chunks within 0 to 11",
+    "baseline_chunk = baseline.bytes / baseline.chunks within 0 to 11",
+  ]
+  rows = "requests,5000,5000 db_calls,100,100 db_ms,10200,9000"
+    + " chunks,40000,40000 bytes,400000,400000 bytes_squares,3960000,40000000"
+  expected = """
+    metric          estimate  95% interval         tolerance           result
+    per_call        102.0000  76.0983 to 136.7178  0.0000 to 140.0000  pass
+    per_request       2.0400  1.4498 to 2.9323     0.0000 to 2.2000    fail
+    chunk            10.0000  9.9511 to 10.0492    0.0000 to 11.0000   pass
+    baseline_chunk   10.0000  9.7102 to 10.2984    0.0000 to 11.0000   pass
+
+    HOLD: 3 of 4 metrics passed
+
+    """
+  with_tool(() => {
+    expect run_on(lines, rows) == CommandResult { exit_code: 1, stdout: expected }
+  })
+}
+
 test "a report that can't be written is never a pass" with scenarios {
   with_tool(() => {
     process = start_command("metrics counters")

@@ -78,3 +78,21 @@ fn count_among(count: F64, items: F64, z: F64) -> Uncertain {
   low = count * weight * (count / (count + up))
   Uncertain { observed: count, down: count - low, up }
 }
+
+// `spread` is the least deviation per item, as a multiple of the mean. What varies is the change
+// from the total, which floats can still see if the spread is tiny.
+pub fn amount(total: Total, base: Total, z: F64, spread: F64, squares: Total? = none) -> Anchored {
+  require base > 0.0, total > 0.0
+
+  // This is a multiple of the mean too, so the unit drops out before anything is squared.
+  var deviation = spread
+  if squares is some(sum) {
+    measured = sum / total / (total / base) - 1.0
+    if measured > 0.0 { deviation = max(deviation, measured.sqrt()) }
+  }
+
+  // Scaled to the same size, n events have the limits that one event has at z / √n.
+  factor = count_of_events(1.0, z * deviation / base.sqrt())
+  distance = Uncertain { observed: 0.0, down: factor.down * total, up: factor.up * total }
+  Anchored { anchor: total, operator: :add, distance }
+}
