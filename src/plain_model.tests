@@ -110,8 +110,8 @@ fn outcome_of(formula: Str, export: Export, level: Level) -> gate.Outcome {
   )[0].outcome
 }
 
-fn bounds_of(formula: Str, export: Export, level: Level) -> (F64, F64) {
-  :measured(_, bounds) = outcome_of(formula, export, level) else panic("{formula} has no data")
+fn bounds_of(outcome: gate.Outcome) -> (F64, F64) {
+  :measured(_, bounds) = outcome else panic("the metric has no data")
   low = bounds.low.decimal().to_float() else panic("a bound is a number")
   high = bounds.high.decimal().to_float() else panic("a bound is a number")
   (low, high)
@@ -127,14 +127,14 @@ fn expect_outcome(formula: Str, windows: Windows, level: Level, model: Limits?) 
   } else if formula.contains("baseline.x") and windows.baseline.has_too_few_requests() {
     expect outcome_of(formula, export, level) == :no_data(:too_few_requests(:baseline))
   } else if model is some(limits) {
-    expect_bounds(formula, export, level, limits)
+    expect_limits(outcome_of(formula, export, level), limits)
   } else {
     expect outcome_of(formula, export, level) == :no_data(:no_interval(:divisor_may_be_zero))
   }
 }
 
-fn expect_bounds(formula: Str, export: Export, level: Level, model: Limits) {
-  (low, high) = bounds_of(formula, export, level)
+fn expect_limits(outcome: gate.Outcome, model: Limits) {
+  (low, high) = bounds_of(outcome)
 
   // This allows for rounding to a basis point, and for the gaps between the model's spokes.
   slack = 0.0001 + 1000.0 * (model.high - model.low) / 1e5
@@ -215,7 +215,7 @@ fn expect_room_for_each_term(edit rng: random.Rng, term_count: Int, level: Level
     )
   }
 
-  (low, high) = bounds_of(formula, counters.parse(rows), level)
+  (low, high) = bounds_of(outcome_of(formula, counters.parse(rows), level))
   estimate = terms.sum(term => term.observed)
   slack = (high - low) / 1e6
   for term in terms {
@@ -230,4 +230,118 @@ test "a weighted sum of ratios leaves room for the extremes of each one" {
   level = each(Level.usual, Level.high, Level.highest)
   var rng = random.new(term_count)
   for _ in 0..draws { expect_room_for_each_term(edit rng, term_count, level) }
+}
+
+// Finds by bisection the rate from which the observed one is z standard deviations away.
+fn wilson_limit(rate: F64, items: F64, z: F64, beyond: F64) -> F64 {
+  var inside = rate, outside = beyond
+  for _ in 0..100 {
+    truth = (inside + outside) / 2.0
+    is_near = (rate - truth).abs() <= z * (truth * (1.0 - truth) / items).sqrt()
+    if is_near { inside = truth } else { outside = truth }
+  }
+
+  inside
+}
+
+fn limits_of_share(total: Int, items: Int, z: F64) -> Limits {
+  rate = F64(total) / F64(items)
+  Limits {
+    low: wilson_limit(rate, F64(items), z, 0.0),
+    observed: rate,
+    high: wilson_limit(rate, F64(items), z, 1.0),
+  }
+}
+
+// A canary whose x is declared over its calls. Those are a share of the requests, or undeclared.
+// `tail` is x's sum of squares as a multiple of the least.
+data Calls { requests: Requests, calls: u16, is_share: Bool, x: u16, tail: u8? }
+
+fn Calls.squares(self) -> F64? { F64(try @tail) * F64(@x) * F64(@x) / max(F64(@calls), 1.0) }
+
+fn Calls.outcome(self, declaration: Str, formula: Str, level: Level) -> gate.Outcome {
+  squares_row = if @squares() is some(sum) { "x_squares,{sum},\n" } else { "" }
+  export = counters.parse(
+    "counter,canary,baseline\nrequests,{@requests},0\ncalls,{@calls},\nx,{@x},\n{squares_row}"
+  )
+
+  calls = if @is_share { "share calls of requests" } else { "" }
+  file = metrics.parse("{calls}\n{declaration}\nm = 1000 * {formula} within 0 to 1")
+  gate.review(file, export, level.percent)[0].outcome
+}
+
+fn Calls.has_too_many(self) -> Bool { @is_share and @calls > @requests }
+
+fn Calls.has_too_few_requests(self) -> Bool { @requests < 100 and max(@calls, @x) > @requests }
+
+fn Calls.per_request(self, z: F64) -> Limits {
+  if @is_share { return limits_of_share(@calls, @requests, z) }
+  Totals { requests: @requests, x: @calls, spread: none }.rate(z)
+}
+
+fn Calls.expect_figure(self, declaration: Str, level: Level, figure: Limits) {
+  expect_limits(@outcome(declaration, "canary.x / canary.calls", level), figure)
+  expect_limits(
+    @outcome(declaration, "canary.x / canary.requests", level),
+    combined(figure, @per_request(level.z), (a, b) => a * b),
+  )
+}
+
+fn expect_share_as_modeled(window: Calls, level: Level) {
+  Calls { requests, calls, x, .. } = window
+  (share, formula) = ("share x of calls", "canary.x / canary.requests")
+  has_broken_squares =
+    window.tail is some(tail) and x > 0 and 100 * Int(tail) * requests < 99 * max(Int(calls), 1)
+  if x > calls or window.has_too_many() or has_broken_squares {
+    expect window.outcome(share, formula, level) fails gate.BrokenCounters { .. }
+  } else if window.has_too_few_requests() {
+    expect window.outcome(share, formula, level) == :no_data(:too_few_requests(:canary))
+  } else if calls < 100 {
+    expect window.outcome(share, formula, level) == window.outcome("", formula, level)
+  } else {
+    window.expect_figure(share, level, limits_of_share(x, calls, level.z))
+  }
+}
+
+fn expect_amount_as_modeled(window: Calls, spread: F64?, level: Level) {
+  Calls { calls, x, tail, .. } = window
+  amount = if spread is some(given) {
+    "amount x per calls spread {given}"
+  } else {
+    "amount x per calls"
+  }
+
+  has_broken_squares = (tail is none and spread is none) or (tail == 0 and x > 0 and calls > 0)
+  if window.has_too_many() or has_broken_squares {
+    expect window.outcome(amount, "canary.x", level) fails gate.BrokenCounters { .. }
+  } else if window.has_too_few_requests() {
+    expect window.outcome(amount, "canary.x", level) == :no_data(:too_few_requests(:canary))
+  } else if calls < 100 {
+    expect window.outcome(amount, "canary.x", level) is :no_data(:scarce(:too_few(_)))
+  } else if x == 0 {
+    expect window.outcome(amount, "canary.x", level) is :no_data(:scarce(:zero(_)))
+  } else {
+    mean = F64(x) / F64(calls)
+    var deviation = (spread else 1.0) * mean
+    if window.squares() is some(sum) {
+      deviation = max(deviation, max(sum / F64(calls) - mean * mean, 0.0).sqrt())
+    }
+
+    events = F64(calls) * (mean / deviation).powi(2)
+    window.expect_figure(amount, level, limits_of_events(mean, mean / events, level.z))
+  }
+}
+
+test "a declared counter has the outcome of the plain model" (window: Calls, level: Level) {
+  expect_share_as_modeled(window, level)
+  expect_amount_as_modeled(window, each(none, 0.25, 3.0), level)
+}
+
+// Most of the windows that are drawn above are refused or have no data.
+test "so does one that has enough items" (drawn: Calls, level: Level) {
+  calls = max(drawn.calls, 100)
+  requests = max(drawn.requests, if drawn.is_share { Int(calls) } else { 100 })
+  window = Calls { ..drawn, requests, calls, tail: drawn.tail.map(tail => max(tail, 1)) }
+  expect_share_as_modeled(Calls { ..window, x: min(window.x, calls), tail: none }, level)
+  expect_amount_as_modeled(window, each(none, 0.25, 3.0), level)
 }
