@@ -33,3 +33,29 @@ code=0
 test "$code" = 2
 test ! -s out
 test "$(grep -c '_squares is' err)" = 100000
+
+# A chain of 100,000 shares is followed to its end, where it may be sound or form a loop.
+awk 'BEGIN {
+  print "counter,canary,baseline"
+  print "requests,1000000,9000000"
+  for (i = 0; i < 100000; i++) print "stage_" i "," 100000 - i "," 100 + i
+}' > counters
+awk 'BEGIN { for (i = 99999; i > 0; i--) print "share stage_" i " of stage_" i - 1 }' > chain
+
+# In the baseline, each one is larger than its base, and each is named.
+{ cat chain; echo 'last = baseline.stage_99999 within 0 to 1'; } > deep
+code=0
+"$PROGRAM" deep counters > out 2> err || code=$?
+test "$code" = 2
+test "$(grep -c 'is larger than its base' err)" = 99999
+
+echo 'share stage_0 of stage_99999' >> deep
+code=0
+"$PROGRAM" deep counters > out 2> err || code=$?
+test "$code" = 2
+grep -qF 'deep:1: the bases of stage_99999 form a loop' err
+
+# The 100 bases below it cancel, and leave the Wilson interval of 99,899 in 99,900.
+{ cat chain; echo 'kept = 100 * canary.stage_101 / canary.stage_100 within 0 to 100'; } > deep
+"$PROGRAM" deep counters > out
+grep -qF '99.9943 to 99.9999' out
