@@ -72,9 +72,19 @@ pub fn Declarations.named_by(self, formula: [Step<Counter>]) -> List<Counter> {
 
   var named = List<Counter>()
   for step in formula {
+    invariant every earlier in named {
+      if @base_of(earlier) is some(base) { named.has(base) }
+    }
+
     if step is :variable(counter) {
       named.push(counter)
-      while @base_of(named[named.size - 1]) is some(base) { named.push(base) }
+      while @base_of(named[named.size - 1]) is some(next) {
+        invariant every i in 0..named.size - 1 {
+          if @base_of(named[i]) is some(base) { named.has(base) }
+        }
+
+        named.push(next)
+      }
     }
   }
 

@@ -50,6 +50,10 @@ pub fn release_passes(findings: [Finding]) -> Bool {
   not findings.is_empty() and findings.all(finding => finding.passes())
 }
 
+spec fn is_named(counter: Counter, file: MetricsFile) -> Bool {
+  any metric in file.metrics { file.declared.named_by(metric.formula).has(counter) }
+}
+
 pub spec fn names_unknown_counter(metric: Metric, declared: Declarations, export: Export) -> Bool {
   any counter in declared.named_by(metric.formula) { not export.totals.has(counter) }
 }
@@ -137,8 +141,7 @@ spec fn is_scarce(
     and counter.window == window
     and declared.by_name.get(counter.name) is some(Declaration { kind: :amount(_), base, .. })
     and export.totals.get(Counter { window, name: base }) is some(items)
-    and export.totals.get(counter) is some(total)
-    and (items < 100.0 or total == 0.0)
+    and (items < 100.0 or (export.totals.get(counter) is some(total) and total == 0.0))
 }
 
 spec fn has_scarce_amount(
@@ -326,7 +329,9 @@ fn unknown_counters(file: MetricsFile, export: Export) -> Set<Unknown> {
     }
   }
 
-  claim every unknown in result { not export.totals.has(unknown.counter) }
+  claim every unknown in result {
+    is_named(unknown.counter, file) and not export.totals.has(unknown.counter)
+  }
 
   var found = Set<Unknown>()
   for metric in file.metrics {
@@ -363,7 +368,11 @@ fn oversized_shares(file: MetricsFile, export: Export) -> Set<Oversized> {
     }
   }
 
-  claim every oversized in result { exceeds_base(oversized.share, file.declared, export) }
+  claim every oversized in result {
+    is_named(oversized.share, file)
+      and exceeds_base(oversized.share, file.declared, export)
+      and not has_no_requests(oversized.share.window, export)
+  }
 
   var found = Set<Oversized>()
   for metric in file.metrics {
@@ -396,8 +405,15 @@ fn broken_squares(file: MetricsFile, export: Export) -> Set<Broken> {
     }
   }
 
+  claim every metric in file.metrics {
+    every counter in file.declared.named_by(metric.formula) {
+      if has_no_known_spread(counter, file.declared, export) { not result.is_empty() }
+    }
+  }
+
   claim every broken in result {
-    squares.flaw(broken.counter, file.declared, export) == broken.flaw
+    is_named(broken.counter, file)
+      and squares.flaw(broken.counter, file.declared, export) == broken.flaw
   }
 
   var found = Set<Broken>()

@@ -112,6 +112,25 @@ type Model {
   indexes: Map<Source, Size> = Map(),
 }
 
+// It comes from the counter's own declaration, and its own window's total, base and squares.
+spec fn declared_total(
+  counter: Counter,
+  declared: Declarations,
+  export: Export,
+  z: F64,
+) -> Anchored? {
+  declaration = try declared.by_name.get(counter.name)
+  total = try export.totals.get(counter)
+  base = try export.totals.get(Counter { ..counter, name: declaration.base })
+  match declaration.kind {
+    :share if base > 0.0 and total <= base => sampling.share(total, base, z)
+    :amount(spread) if base > 0.0 and total > 0.0 => {
+      sampling.amount(total, base, z, spread else 1.0, export.squares(counter))
+    }
+    else => none
+  }
+}
+
 // A source's limits come from its own window's totals, and never from the other window's.
 spec fn has_limits_of(
   variable: Uncertain,
@@ -120,18 +139,17 @@ spec fn has_limits_of(
   export: Export,
   z: F64,
 ) -> Bool {
-  window = match source {
-    :traffic(own) => own
-    :at_same_traffic(counter) | :at_same_base(counter) => counter.window
-  }
-
-  requests = export.totals.get(Counter { window, name: "requests" }) else return false
-  requests > 0.0 and match source {
-    :traffic(_) => identical(variable, sampling.traffic(requests, z))
-    :at_same_traffic(counter) => export.totals.get(counter) is some(total)
+  match source {
+    :traffic(window) => export.totals.get(Counter { window, name: "requests" }) is some(requests)
+      and requests > 0.0
+      and identical(variable, sampling.traffic(requests, z))
+    :at_same_traffic(counter) => export.totals.get(Counter { ..counter, name: "requests" })
+        is some(requests)
+      and requests > 0.0
+      and export.totals.get(counter) is some(total)
       and identical(variable, sampling.at_same_traffic(total, requests, z, export.squares(counter)))
-    :at_same_base(counter) =>
-      identical(variable, at_same_base(counter, declared, export, z).distance)
+    :at_same_base(counter) => declared_total(counter, declared, export, z) is some(total)
+      and identical(variable, total.distance)
   }
 }
 
@@ -175,8 +193,8 @@ spec fn Model.has_figure_at(
   z: F64,
 ) -> Bool {
   steps = @expression.steps
-  total = at_same_base(counter, declared, export, z)
-  0 <= at
+  declared_total(counter, declared, export, z) is some(total)
+    and 0 <= at
     and at + 5 <= steps.size
     and is_constant(steps[at], total.anchor)
     and @reads(steps[at + 1], :at_same_base(counter))
@@ -303,6 +321,8 @@ fn Model.add_figure(edit self, counter: Counter, declared: Declarations, export:
 }
 
 fn at_same_base(counter: Counter, declared: Declarations, export: Export, z: F64) -> Anchored {
+  claim identical(some(result), declared_total(counter, declared, export, z))
+
   (total, base) = (export.total(counter), base_total(counter, declared, export))
   match declared.kind_of(counter) else panic("only a declared counter has a figure") {
     :share => sampling.share(total, base, z)
