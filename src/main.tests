@@ -474,3 +474,16 @@ test "damaged input neither hangs nor panics" (position: u16, new_byte: u8?) {
       + count_findings(example_metrics.utf8_lossy(), damaged(example_counters, position, new_byte))
   })
 }
+
+const declaring_metrics = """
+  share errors of requests
+  amount latency_ms per errors spread 1.5
+  m = baseline.latency_ms / baseline.errors + canary.errors within 0 to 1
+  """
+
+test "nor do damaged declarations, or damaged counters under them" (position: u16, new_byte: u8?) {
+  _ = tasks.isolated(limits: tasks.Limits { cpu: :total(5s), memory: 1 << 28 }, () => {
+    count_findings(damaged(declaring_metrics, position, new_byte), example_counters.utf8_lossy())
+      + count_findings(declaring_metrics, damaged(example_counters, position, new_byte))
+  })
+}
