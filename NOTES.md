@@ -4,6 +4,9 @@
 
 - **Should a share's squares be able to refuse a run?** They don't affect its interval, but "the other
   checks of squares stay". So for now, one-sided or impossibly small ones are refused (rule 9).
+- **Does rule 13 have to hold for a ratio in the billions?** There, a basis point is the 14th digit,
+  and the floats' rounding can move a bound by more than one. It would take exact totals and an exact
+  search, so it's left as it is.
 
 ## Rules that must always hold
 
