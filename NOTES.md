@@ -2,11 +2,11 @@
 
 ## Open questions about the spec
 
-- **Should a share's squares be able to refuse a run?** They don't affect its interval, but "the other
-  checks of squares stay". So for now, one-sided or impossibly small ones are refused (rule 9).
-- **Does rule 13 have to hold for a ratio in the billions?** There, a basis point is the 14th digit,
-  and the floats' rounding can move a bound by more than one. It would take exact totals and an exact
-  search, so it's left as it is.
+- **Should one export be able to refuse a run whose sums look sound?** The ticket only says to add
+  them up. But a sum would count a missing `errors` as none, and hide one region's impossible share or
+  squares. Rules 5, 9, 11 and 14 forbid that, so for now they apply to each export as well as the sums.
+- **May only some of the exports have a counter's squares?** Their sum would be too small, and the
+  interval too narrow. So for now that's refused (rule 18), and the row has to be in all or in none.
 
 ## Rules that must always hold
 
@@ -14,7 +14,7 @@
 2. A metric passes exactly when both of its rounded bounds lie within its tolerance band.
 3. Rounding never helps a metric: each bound moves outward, to the nearest whole basis point.
 4. A window with zero requests gives its metrics no data, never a pass.
-5. If I name a counter that the export lacks, I'm told which, and nothing is computed.
+5. If I name a counter that any export lacks, I'm told which, and nothing is computed.
 6. Thin evidence gives a wide interval: no errors in ten requests doesn't show a low error rate.
 7. Every metric in my file is judged, by its own formula, on the windows that it names, and at the
    confidence that I asked for.
@@ -22,20 +22,33 @@
 9. Nor does one with a one-sided or impossibly small sum of squares for a counter that I name, in a
    window that has requests.
 10. A total that's larger than its window's requests never passes a metric on fewer than 100 requests.
-11. A named share that's larger than its base never passes a release.
+11. A named share that's larger than its base, in any export or in their sums, never passes a release.
 12. Measured as a share, its ratio to its base has no bound outside 0 to 1.
 13. Changing an amount's unit moves neither bound of its canary-to-baseline ratio by more than a basis
-    point.
+    point, unless that bound is above a billion.
 14. An amount never passes a metric on fewer than 100 items, on a total of 0, or with neither a
     `spread` nor its squares.
 15. A file without declarations gets the same report and exit code as before there were any.
+16. The order in which I name the exports never changes the report or the exit code.
+17. With one export, the report, the messages about it and the exit code are as they were before there
+    could be several.
+18. A named counter never passes a release on a sum of squares that leaves out part of its total.
 
-In all of these, naming a counter also names its whole chain of bases, in that window.
+In all of these, naming a counter also names its whole chain of bases, in that window. A window is all
+of the exports together, and its totals are the sums of theirs.
 
 ## Other rules
 
 - A sum of squares is optional, except for an amount without `spread`.
+- A share's broken squares refuse a run, though they don't affect its interval.
 - An export needs no closing row.
+- Each total is added as the shortest decimal that reads as its float, and the sum is rounded once. So
+  0.1 and 0.2 make the same total as a written 0.3.
+- A sum that's too large is refused even if no formula names its counter, and each such sum is named.
+- A repeated export is reported first, then the metrics file, then the first export that can't be read
+  or is malformed, then sums that are too large, then the unknown or broken counters of every export,
+  and then those of the sums.
+- With several exports, a message about one export's counters starts with that export's name.
 - The search may be improved later, even if that widens reports.
 - An empty canary gives no data to every metric, so that an idle canary is never widened. An empty
   baseline gives no data to the metrics that name it.
