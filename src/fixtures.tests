@@ -1,4 +1,5 @@
 // Helpers that the tests of several modules share.
+import ./counters { Export }
 import ./expression { Constant, Expression, Step }
 import ./fraction { Fraction }
 
@@ -23,4 +24,9 @@ fn step_for(word: Str) -> Step<Size> {
     "/" => :apply(:divide)
     else => :constant(Constant.of(exact(word)) else panic("a test's constant is small"))
   }
+}
+
+// `rows` are the export's, with a space between them.
+pub fn export_of(rows: Str) -> Export {
+  counters.parse("counter,canary,baseline\n{rows.replace(" ", "\n")}\n")
 }
