@@ -297,6 +297,18 @@ pub fn review(file: MetricsFile, export: Export, confidence: Confidence) -> List
     }
   }
 
+  check_counters(file, export)
+  z = sampling.z_score(confidence)
+  file.metrics.map(metric => {
+    Finding {
+      name: metric.name,
+      band: metric.band,
+      outcome: measure(metric, file.declared, export, z),
+    }
+  })
+}
+
+pub fn check_counters(file: MetricsFile, export: Export) {
   unknown = UnknownCounters {
     all: unknown_counters(file, export),
     declared: unknown_declared(file.declared, export),
@@ -310,15 +322,6 @@ pub fn review(file: MetricsFile, export: Export, confidence: Confidence) -> List
   }
 
   if not broken.shares.is_empty() or not broken.sums.is_empty() { fail broken }
-
-  z = sampling.z_score(confidence)
-  file.metrics.map(metric => {
-    Finding {
-      name: metric.name,
-      band: metric.band,
-      outcome: measure(metric, file.declared, export, z),
-    }
-  })
 }
 
 fn unknown_counters(file: MetricsFile, export: Export) -> Set<Unknown> {
