@@ -68,10 +68,15 @@ spec fn has_unknown_counter(file: MetricsFile, export: Export) -> Bool {
     or any name, _ in file.declared.by_name { is_in_neither_window(name, export) }
 }
 
-spec fn names_broken_counter(metric: Metric, declared: Declarations, export: Export) -> Bool {
+spec fn names_broken_counter(
+  metric: Metric,
+  declared: Declarations,
+  export: Export,
+  whole: Export,
+) -> Bool {
   any counter in declared.named_by(metric.formula) {
-    (exceeds_base(counter, declared, export) and not has_no_requests(counter.window, export))
-      or squares.flaw(counter, declared, export) is not none
+    (exceeds_base(counter, declared, export) and not has_no_requests(counter.window, whole))
+      or squares.flaw(counter, declared, export, whole) is not none
   }
 }
 
@@ -221,7 +226,9 @@ pub fn review(file: MetricsFile, export: Export, confidence: Confidence) -> List
   // broken sum of squares is. Nothing else is, and nothing is computed first.
   claim if has_unknown_counter(file, export) {
     fails UnknownCounters
-  } else if any metric in file.metrics { names_broken_counter(metric, file.declared, export) } {
+  } else if any metric in file.metrics {
+    names_broken_counter(metric, file.declared, export, export)
+  } {
     fails BrokenCounters
   } else {
     succeeds
@@ -229,8 +236,8 @@ pub fn review(file: MetricsFile, export: Export, confidence: Confidence) -> List
 
   claim if fails { interval.compute never called }
   claim if fails BrokenCounters { shares, sums } {
-    identical(shares, oversized_shares(file, export))
-      and identical(sums, broken_squares(file, export))
+    identical(shares, oversized_shares(file, export, export))
+      and identical(sums, broken_squares(file, export, export))
   }
 
   claim if fails UnknownCounters { all, declared } {
@@ -297,7 +304,7 @@ pub fn review(file: MetricsFile, export: Export, confidence: Confidence) -> List
     }
   }
 
-  check_counters(file, export)
+  check_counters(file, export, whole: export)
   z = sampling.z_score(confidence)
   file.metrics.map(metric => {
     Finding {
@@ -308,7 +315,8 @@ pub fn review(file: MetricsFile, export: Export, confidence: Confidence) -> List
   })
 }
 
-pub fn check_counters(file: MetricsFile, export: Export) {
+// `whole` is the sum of all the exports, and says which windows have requests.
+pub fn check_counters(file: MetricsFile, export: Export, whole: Export) {
   unknown = UnknownCounters {
     all: unknown_counters(file, export),
     declared: unknown_declared(file.declared, export),
@@ -317,8 +325,8 @@ pub fn check_counters(file: MetricsFile, export: Export) {
   if not unknown.all.is_empty() or not unknown.declared.is_empty() { fail unknown }
 
   broken = BrokenCounters {
-    shares: oversized_shares(file, export),
-    sums: broken_squares(file, export),
+    shares: oversized_shares(file, export, whole),
+    sums: broken_squares(file, export, whole),
   }
 
   if not broken.shares.is_empty() or not broken.sums.is_empty() { fail broken }
@@ -361,11 +369,11 @@ fn unknown_declared(declared: Declarations, export: Export) -> List<Text> {
   })
 }
 
-fn oversized_shares(file: MetricsFile, export: Export) -> Set<Oversized> {
+fn oversized_shares(file: MetricsFile, export: Export, whole: Export) -> Set<Oversized> {
   // Every one that a formula names in a window with requests is reported, and no sound one is.
   claim every metric in file.metrics {
     every share in file.declared.named_by(metric.formula) {
-      if exceeds_base(share, file.declared, export) and not has_no_requests(share.window, export) {
+      if exceeds_base(share, file.declared, export) and not has_no_requests(share.window, whole) {
         file.declared.base_of(share) is some(base) and result.has(Oversized { share, base })
       }
     }
@@ -374,7 +382,7 @@ fn oversized_shares(file: MetricsFile, export: Export) -> Set<Oversized> {
   claim every oversized in result {
     is_named(oversized.share, file)
       and exceeds_base(oversized.share, file.declared, export)
-      and not has_no_requests(oversized.share.window, export)
+      and not has_no_requests(oversized.share.window, whole)
   }
 
   var found = Set<Oversized>()
@@ -382,7 +390,7 @@ fn oversized_shares(file: MetricsFile, export: Export) -> Set<Oversized> {
     for share in file.declared.named_by(metric.formula) {
       if file.declared.kind_of(share) is some(:share)
           and file.declared.base_of(share) is some(base)
-          and export.requests(share.window) > 0.0
+          and whole.requests(share.window) > 0.0
           and export.total(share) > export.total(base) {
         found.add(Oversized { share, base })
       }
@@ -392,11 +400,11 @@ fn oversized_shares(file: MetricsFile, export: Export) -> Set<Oversized> {
   found
 }
 
-fn broken_squares(file: MetricsFile, export: Export) -> Set<Broken> {
+fn broken_squares(file: MetricsFile, export: Export, whole: Export) -> Set<Broken> {
   // Every broken one that a formula needs is reported, and no sound one is.
   claim every metric in file.metrics {
     every counter in file.declared.named_by(metric.formula) {
-      if squares.flaw(counter, file.declared, export) is some(flaw) {
+      if squares.flaw(counter, file.declared, export, whole) is some(flaw) {
         result.has(Broken { counter, flaw })
       }
     }
@@ -404,25 +412,30 @@ fn broken_squares(file: MetricsFile, export: Export) -> Set<Broken> {
 
   claim every metric in file.metrics {
     every counter in file.declared.named_by(metric.formula) {
-      if lacks_own_squares(counter, export) { result.has(Broken { counter, flaw: :one_sided }) }
+      if lacks_own_squares(counter, export) and not has_no_requests(counter.window, whole) {
+        result.has(Broken { counter, flaw: :one_sided })
+      }
     }
   }
 
   claim every metric in file.metrics {
     every counter in file.declared.named_by(metric.formula) {
-      if has_no_known_spread(counter, file.declared, export) { not result.is_empty() }
+      if has_no_known_spread(counter, file.declared, export)
+          and not has_no_requests(counter.window, whole) {
+        not result.is_empty()
+      }
     }
   }
 
   claim every broken in result {
     is_named(broken.counter, file)
-      and squares.flaw(broken.counter, file.declared, export) == broken.flaw
+      and squares.flaw(broken.counter, file.declared, export, whole) == broken.flaw
   }
 
   var found = Set<Broken>()
   for metric in file.metrics {
     for counter in file.declared.named_by(metric.formula) {
-      if squares.flaw(counter, file.declared, export) is some(flaw) {
+      if squares.flaw(counter, file.declared, export, whole) is some(flaw) {
         found.add(Broken { counter, flaw })
       }
     }

@@ -100,6 +100,7 @@ fn explain_broken(broken: Broken) -> Text {
   match broken.flaw {
     :one_sided => "{name} is missing, though the {broken.counter.window.other().name} has it"
     :missing => "{name} is missing, and an amount needs it unless it's declared with a spread"
+    :partial => "{name} is missing, though another export has it"
     :too_small(per) => "{name} is too small to be possible for its total and {per}"
   }
 }

@@ -15,15 +15,15 @@ pub fn review(file: MetricsFile, exports: [Export], confidence: Confidence) -> L
 
   // The sums would count a region's missing errors as none, and could hide its impossible totals.
   // A single export is its own sum, which the gate checks.
-  if exports.size > 1 { check_each(file, exports) }
+  if exports.size > 1 { check_each(file, exports, whole) }
 
   gate.review(file, whole, confidence)
 }
 
-fn check_each(file: MetricsFile, exports: [Export]) {
+fn check_each(file: MetricsFile, exports: [Export], whole: Export) {
   var faults = List<(Size, Fault)>()
   for position, export in exports {
-    gate.check_counters(file, export) catch e {
+    gate.check_counters(file, export, whole) catch e {
       fault: Fault = match e {
         UnknownCounters(unknown) => :unknown(unknown)
         BrokenCounters(broken) => :broken(broken)

@@ -70,3 +70,31 @@ test "shares that fill their bases still do when they're added up" {
   exports: List<Text> = ["requests,0.1,1 x,0.1,1", "requests,0.2,1 x,0.2,1"]
   expect gate.release_passes(findings_for("share x of requests", exports))
 }
+
+test "squares that leave out one export's part of the total are refused" {
+  declaration = each("", "amount x per requests spread 1", "share x of requests")
+  lacking = "requests,100,100 x,50,50{each("", " x_squares,,")}"
+  expect_fault(declaration, "requests,100,100 x,50,50 x_squares,900,900", lacking, flawed(:partial))
+}
+
+test "an export whose total is 0 leaves nothing out" {
+  full = "requests,100,100 x,500,500 x_squares,90000,90000"
+  expect findings_for("", [full, "requests,100,100 x,0,70"])
+    == findings_for("", ["requests,200,200 x,500,570 x_squares,90000,90000"])
+
+  // Without requests either, it needs no squares even for an amount.
+  (declaration, idle) = (each("", "amount x per requests"), "requests,0,100 x,0,70")
+  expect findings_for(declaration, [full, "{idle}{each("", " x_squares,,49", " x_squares,0,49")}"])
+    == findings_for(declaration, [full])
+}
+
+test "a total from an export with no requests is still checked, if the window has some" {
+  sound = "requests,900,9 calls,900,9 x,800,9 x_squares,800,9"
+  stray = "requests,0,9 calls,5,9 x,50,9"
+  expect_fault("share x of requests", sound, "{stray} x_squares,500,9", oversized())
+  expect_fault("amount x per calls", sound, "{stray} x_squares,9,9", flawed(:too_small("calls")))
+  expect_fault("", sound, stray, flawed(:partial))
+
+  idle = findings_for("share x of requests", [stray, "requests,0,9 x,1,1 x_squares,1,1"])
+  expect idle[0].outcome == :no_data(:no_requests(:canary))
+}

@@ -4,8 +4,9 @@ import ./counters { Counter, Export, Total, requests_name }
 import ./declarations { Declaration, Declarations }
 import ./fraction { Fraction }
 
-// `missing` is for an amount without `spread`, whose squares both windows lack.
-pub type Flaw = one_sided | missing | too_small(per: Text)
+// `missing` is for an amount without `spread`, whose squares both windows lack. `partial` is for
+// squares that another export has, and whose sum would leave out this export's part of the total.
+pub type Flaw = one_sided | missing | partial | too_small(per: Text)
 
 // The name of the counter whose items the squares are summed over.
 spec fn items_name(counter: Counter, declared: Declarations) -> Text {
@@ -16,13 +17,13 @@ spec fn items_name(counter: Counter, declared: Declarations) -> Text {
   }
 }
 
-// The counter and its base have to be in the export.
-pub fn flaw(counter: Counter, declared: Declarations, export: Export) -> Flaw? {
+// The counter and its base have to be in the export. `whole` is the sum of all the exports.
+pub fn flaw(counter: Counter, declared: Declarations, export: Export, whole: Export) -> Flaw? {
   // A sum is measured against its own window's total, and its base if it's an amount's, or else the
   // requests.
   claim (result is some(:too_small(_)))
     == (counter.name != "requests"
-      and export.totals.get(Counter { ..counter, name: "requests" }) is some(requests)
+      and whole.totals.get(Counter { ..counter, name: "requests" }) is some(requests)
       and requests > 0.0
       and export.totals.get(Counter { ..counter, name: items_name(counter, declared) })
         is some(items)
@@ -31,7 +32,10 @@ pub fn flaw(counter: Counter, declared: Declarations, export: Export) -> Flaw? {
       and export.squares(counter) is some(sum)
       and is_too_small(sum, total, items))
 
-  if counter.name == requests_name or export.requests(counter.window) == 0.0 { return none }
+  if counter.name == requests_name or whole.requests(counter.window) == 0.0 { return none }
+
+  // A region that hasn't had the canary yet adds nothing to it.
+  if export.requests(counter.window) == 0.0 and export.total(counter) == 0.0 { return none }
 
   if export.squares(counter) is some(sum) {
     per = summed_over(counter, declared)
@@ -45,6 +49,8 @@ pub fn flaw(counter: Counter, declared: Declarations, export: Export) -> Flaw? {
     :one_sided
   } else if declared.kind_of(counter) is some(:amount(none)) {
     :missing
+  } else if export.total(counter) > 0.0 and whole.squares(counter) is not none {
+    :partial
   } else {
     none
   }
