@@ -5,14 +5,18 @@ import ./counters { Export }
 import ./gate { Broken, BrokenCounters, Finding, Oversized, Unknown, UnknownCounters }
 import ./interval
 import ./metrics { MetricsFile }
+import ./regions { Fault, FaultyExports }
 import ./report
 import ./sampling { Confidence }
+import ./sums { TooLarge }
+
+type ExportFiles = List<cli.FileOrDash> where it.size > 0
 
 // Compares a canary with its baseline. Exits with 0 only if every metric's confidence interval is
 // inside its tolerance.
 data Options {
   metrics: cli.File,              // lines of NAME = FORMULA within LOW to HIGH, and declarations
-  counters: cli.FileOrDash,       // CSV with the columns counter, canary and baseline
+  counters: ExportFiles,          // CSV exports to add up, with columns counter, canary, baseline
   confidence: Confidence = 95.0,  // the confidence level of each interval
 }
 
@@ -52,6 +56,10 @@ fn read_metrics(file: cli.File) -> MetricsFile {
   metrics.parse(text) catch problem { fail Refusal { messages: [problem.in_file(name)] } }
 }
 
+fn name_of(file: cli.FileOrDash) -> Str {
+  if file.path() is none { "standard input" } else { file.text() }
+}
+
 fn read_export(file: cli.FileOrDash) -> Export {
   claim if succeeds {
     any read_text(path, _) returned text {
@@ -59,27 +67,58 @@ fn read_export(file: cli.FileOrDash) -> Export {
     }
   }
 
-  name = if file.path() is none { "standard input" } else { file.text() }
+  name = name_of(file)
   text = read_text(file.path(), name)
   counters.parse(text) catch problem { fail Refusal { messages: [problem.in_file(name)] } }
 }
 
+fn read_exports(files: [cli.FileOrDash]) -> List<Export> {
+  var exports = List<Export>()
+  for file in files { exports.push(read_export(file)) }
+  exports
+}
+
+// An export that was added twice would look like twice the evidence.
+fn refuse_repeats(files: [cli.FileOrDash]) {
+  var seen = Set<Text>()
+  for file in files {
+    if seen.has(file.text()) {
+      fail Refusal { messages: ["the export {file.text()} is given twice"] }
+    }
+
+    seen.add(file.text())
+  }
+}
+
 fn review_files(options: Options) -> List<Finding> {
+  refuse_repeats(options.counters)
   metrics_file = read_metrics(options.metrics)
-  export = read_export(options.counters)
-  gate.review(metrics_file, export, options.confidence) catch e {
+  exports = read_exports(options.counters)
+  regions.review(metrics_file, exports, options.confidence) catch e {
     messages = match e {
-      UnknownCounters { all, declared } => {
-        declared.map(name => explain_unknown_declared(name))
-          + all.map(unknown => explain_unknown(unknown))
-      }
-      BrokenCounters { shares, sums } => {
-        shares.map(oversized => explain_oversized(oversized))
-          + sums.map(broken => explain_broken(broken))
-      }
+      TooLarge { all } =>
+        all.map(counter => "the sum of {counter.full_name()} is too large to be a total")
+      FaultyExports { all } => all.flat_map(((position, fault)) => {
+        explain(fault).map(message => "{name_of(options.counters[position])}: {message}")
+      })
+      UnknownCounters(unknown) => explain(:unknown(unknown))
+      BrokenCounters(broken) => explain(:broken(broken))
     }
 
     fail Refusal { messages }
+  }
+}
+
+fn explain(fault: Fault) -> List<Text> {
+  match fault {
+    :unknown(UnknownCounters { all, declared }) => {
+      declared.map(name => explain_unknown_declared(name))
+        + all.map(unknown => explain_unknown(unknown))
+    }
+    :broken(BrokenCounters { shares, sums }) => {
+      shares.map(oversized => explain_oversized(oversized))
+        + sums.map(broken => explain_broken(broken))
+    }
   }
 }
 
@@ -119,28 +158,33 @@ fn run(options: Options) -> u8 {
     identical(file, options.metrics) and read_metrics never called
   }
 
-  claim before read_export(file) {
-    identical(file, options.counters) and read_export never called
+  claim before read_exports(files) {
+    identical(files, options.counters[..]) and read_exports never called
   }
 
   // A script that sees exit code 0 may widen the rollout, and one that sees 1 has a reason not to.
   claim if result == 0 or result == 1 {
     last read_metrics returned file
-      and last read_export returned export
-      and (result == 0) == deserves_to_pass(file, export, options.confidence)
+      and last read_exports returned exports
+      and sums.add_up(exports) returns whole
+      and (result == 0) == deserves_to_pass(file, whole, options.confidence)
   }
 
   // The report is of those same inputs, and nothing else is printed.
   claim if result == 0 or result == 1 {
     last read_metrics returned file
-      and last read_export returned export
-      and gate.review(file, export, options.confidence) returns findings
+      and last read_exports returned exports
+      and regions.review(file, exports, options.confidence) returns findings
       and io.printed() == report.render(findings, options.confidence).bytes
   }
 
-  // Input is refused only if it can't be read, or has an unknown or broken counter, and then
-  // nothing is computed.
-  claim (result == 2) == (read_metrics failed _ or read_export failed _ or gate.review failed _)
+  // Input is refused only if it's repeated or can't be read, or has a sum that's too large or an
+  // unknown or broken counter, and then nothing is computed.
+  claim (result == 2)
+    == (refuse_repeats failed _
+      or read_metrics failed _
+      or read_exports failed _
+      or regions.review failed _)
   claim if result == 2 {
     interval.compute never called and io.write_stdout never called
   }

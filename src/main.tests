@@ -448,6 +448,175 @@ test "an amount varies with its base, by the larger of its spread and its square
   })
 }
 
+// `rows` are the export's, with a space between them.
+fn write_export(name: Str, rows: Str) { write_file(name, "{header}{rows.replace(" ", "\n")}\n") }
+
+const error_rate = "errors_per_1000 = 1000 * canary.errors / canary.requests within 0 to 1.5"
+const close_latency = "latency_ratio = (canary.ms / canary.requests) / (baseline.ms / baseline.requests) within 0.9 to 1.1"
+
+fn with_regions(scene: fn()) {
+  with_tool(() => {
+    write_file("metrics", error_rate)
+    write_export("eu.csv", "requests,20000,400000 errors,23,410 ms,2480000,48000000")
+    write_file(
+      "us.csv",
+      "baseline,counter,canary\n66500000,ms,3670000\n550000,requests,30000\n580,errors,32\n",
+    )
+    scene()
+  })
+}
+
+test "exports are added up, whatever the order of them and of their rows and columns"
+    with scenarios {
+  expected = """
+    metric           estimate  95% interval      tolerance         result
+    errors_per_1000    1.1000  0.8451 to 1.4317  0.0000 to 1.5000  pass
+    latency_ratio      1.0205  1.0113 to 1.0298  0.9000 to 1.1000  pass
+
+    PASS: 2 of 2 metrics passed
+
+    """
+  with_regions(() => {
+    write_file("metrics", "{error_rate}\n{close_latency}\n")
+    expect run_command("metrics {each("eu.csv us.csv", "us.csv eu.csv")}")
+      == CommandResult { stdout: expected }
+  })
+}
+
+test "any of them may be standard input, and their squares are added too" with scenarios {
+  lines = """
+    share ok of requests
+    amount seconds per db_calls
+
+    success = canary.ok / canary.requests within 0.995 to 1
+    db_per_call = canary.seconds / canary.db_calls within 0 to 0.15
+    """
+  input = "{header}requests,7000,120000\nok,6992,119870\ndb_calls,260,4400\n"
+    + "seconds,27.5,431.25\nseconds_squares,14.75,180.5\n"
+  expected = """
+    metric       estimate  99% interval      tolerance         result
+    success        0.9988  0.9977 to 0.9994  0.9950 to 1.0000  pass
+    db_per_call    0.1048  0.0845 to 0.1299  0.0000 to 0.1500  pass
+
+    PASS: 2 of 2 metrics passed
+
+    """
+  with_tool(() => {
+    write_file("metrics", lines)
+    write_export(
+      "eu",
+      "requests,4000,90000 ok,3995,89900 db_calls,150,3100 seconds,15.25,300.5 seconds_squares,6.5,120.25",
+    )
+    write_export(
+      "asia",
+      "seconds_squares,5.125,70 seconds,11.75,190.5 db_calls,110,2000 ok,2497,54950 requests,2500,55000",
+    )
+    exports = each("eu - asia", "- asia eu", "asia eu -")
+    expect run_command("metrics {exports} --confidence 99", input: input)
+      == CommandResult { stdout: expected }
+  })
+}
+
+test "two exports of 60 requests make a window of 120" with scenarios {
+  expected = """
+    metric   estimate  95% interval          tolerance           result
+    mean_ms  122.9167  102.8040 to 146.9641  0.0000 to 160.0000  pass
+
+    PASS: 1 of 1 metric passed
+
+    """
+  with_tool(() => {
+    write_file("metrics", "mean_ms = canary.ms / canary.requests within 0 to 160")
+    write_export("eu", "requests,60,5000 ms,7100,600000")
+    write_export("us", "requests,60,8000 ms,7650,950000")
+    expect run_command("metrics eu us") == CommandResult { stdout: expected }
+  })
+}
+
+test "a region that hasn't had the canary just adds to the baseline" with scenarios {
+  extra_errors = "extra_errors = canary.errors / canary.requests - baseline.errors / baseline.requests within -1 to 0.001"
+  expected = """
+    metric         estimate  95% interval      tolerance          result
+    extra_errors     0.0022  0.0015 to 0.0032  -1.0000 to 0.0010  fail
+    latency_ratio    1.0297  1.0152 to 1.0443  0.9000 to 1.1000   pass
+
+    HOLD: 1 of 2 metrics passed
+
+    """
+  with_tool(() => {
+    write_file("metrics", "{extra_errors}\n{close_latency}\n")
+    write_export("asia", "requests,0,300000 errors,0,290 ms,0,36300000")
+    write_export("eu", "requests,20000,400000 errors,64,397 ms,2480000,48000000")
+    expect run_command("metrics asia eu") == CommandResult { exit_code: 1, stdout: expected }
+  })
+}
+
+test "there's no data if no region has had it" with scenarios {
+  expected = """
+    metric           estimate  95% interval  tolerance         result
+    errors_per_1000         -  -             0.0000 to 1.5000  no data: the canary has no requests
+
+    HOLD: 0 of 1 metric passed
+
+    """
+  with_regions(() => {
+    write_export("eu.csv", "requests,0,400000 errors,0,410")
+    write_export("us.csv", "requests,0,550000 errors,0,580")
+    expect run_command("metrics eu.csv us.csv") == CommandResult { exit_code: 1, stdout: expected }
+  })
+}
+
+test "an export that's given twice is refused, going by how it's written" with scenarios {
+  with_regions(() => {
+    expect run_command("metrics eu.csv us.csv eu.csv")
+      == refused(["the export eu.csv is given twice"])
+    expect run_command("metrics - eu.csv -") == refused(["the export - is given twice"])
+
+    write_export("doubled", "requests,40000,800000 errors,46,820")
+    expect run_command("metrics eu.csv ./eu.csv") == run_command("metrics doubled")
+  })
+}
+
+test "there has to be an export" with scenarios {
+  with_tool(() => { expect run_command("metrics").exit_code == 2 })
+}
+
+test "the first export that can't be read or is malformed is named" with scenarios {
+  with_regions(() => {
+    write_export("us.csv", "requests,30000,550000 errors,-32,580 ms,3670000,66500000")
+    write_export("asia.csv", "requests,many,300000 errors,9,290 ms,1200000,36300000")
+    expect run_command("metrics eu.csv us.csv {each("asia.csv", "gone")}")
+      == refused(["us.csv:3: canary.errors isn't a number of 0 or more"])
+    expect run_command("metrics eu.csv gone us.csv") == refused(["gone: no such file or folder"])
+    expect run_command("metrics eu.csv - us.csv", input: "{header}requests,9,9")
+      == refused(["standard input: {cut_short}"])
+  })
+}
+
+test "a sum that's too large is refused, even if no formula names it" with scenarios {
+  with_tool(() => {
+    write_file("metrics", "m = {each("canary.bytes / baseline.bytes", "1")} within 0 to 2")
+    write_export("eu", "requests,20000,400000 bytes,1e308,5000000")
+    write_export("us", "requests,30000,550000 bytes,1e308,7000000")
+    expect run_command("metrics eu us")
+      == refused(["the sum of canary.bytes is too large to be a total"])
+
+    // A later export that's malformed still comes first.
+    expect run_command("metrics eu us gone") == refused(["gone: no such file or folder"])
+  })
+}
+
+test "each export with an unknown or broken counter is named" with scenarios {
+  with_regions(() => {
+    write_export("asia.csv", "requests,900,900 errors,1,1 errors_squares,1,1")
+    expect run_command("metrics asia.csv - eu.csv", input: "{header}requests,90000,900\n")
+      == refused([
+        "standard input: errors_per_1000: unknown counter canary.errors",
+        "eu.csv: canary.errors_squares is missing, though another export has it",
+      ])
+  })
+}
+
 test "a report that can't be written is never a pass" with scenarios {
   with_tool(() => {
     process = start_command("metrics counters")
