@@ -4,6 +4,7 @@ import random
 import ./counters { Export, Window }
 import ./gate
 import ./metrics
+import ./regions
 
 // These are from published tables of the normal distribution.
 table Level | percent: F64 | z: F64 {
@@ -344,4 +345,80 @@ test "so does one that has enough items" (drawn: Calls, level: Level) {
   window = Calls { ..drawn, requests, calls, tail: drawn.tail.map(tail => max(tail, 1)) }
   expect_share_as_modeled(Calls { ..window, x: min(window.x, calls), tail: none }, level)
   expect_amount_as_modeled(window, each(none, 0.25, 3.0), level)
+}
+
+// One region's canary, in tenths. Its baseline is idle, and has squares if the canary does.
+data Region { requests: Int, x: Int?, squares: Int? }
+
+fn tenths(count: Int?) -> Text {
+  if count is some(n) { "{n / 10}.{n % 10}" } else { "" }
+}
+
+fn Region.export(self) -> Export {
+  counters.parse(
+    "counter,canary,baseline\nrequests,{tenths(@requests)},0\nx,{tenths(@x)},0\n"
+      + "x_squares,{tenths(@squares)},{tenths(@squares.map(_ => 0))}\n"
+  )
+}
+
+// Adds them up as a spreadsheet would.
+fn added_by_hand(parts: [Region]) -> Region {
+  squares = parts.filter_map(part => part.squares)
+  Region {
+    requests: parts.sum(part => part.requests),
+    x: parts.filter_map(part => part.x).sum(),
+    squares: if squares.is_empty() { none } else { squares.sum() },
+  }
+}
+
+fn Region.refuses(self, declaration: Str, whole: Region) -> Bool {
+  x = @x else return true
+  if whole.requests == 0 or (@requests == 0 and x == 0) { return false }
+  if declaration.starts_with("share") and x > @requests { return true }
+  if @squares is some(squares) {
+    return @requests > 0 and 100 * squares * @requests < 99 * x * x
+  }
+
+  declaration == "amount x per requests" or (x > 0 and whole.squares is not none)
+}
+
+// Most of these are sound, so that a few of them together often are.
+fn draw_region(edit rng: random.Rng, has_squares: Bool) -> Region {
+  requests = if rng.chance(0.2) { 0 } else { rng.below(1500) }
+  x = if rng.chance(0.1) { rng.below(3000) } else { rng.below(requests + 1) }
+  squares = x * x / max(requests, 1) * rng.below(20) + 1
+  Region {
+    requests,
+    x: if rng.chance(0.03) { none } else { x },
+    squares: if has_squares != rng.chance(0.05) { squares } else { none },
+  }
+}
+
+// Returns none if they're refused.
+fn findings_of(file: metrics.MetricsFile, parts: [Region]) -> List<gate.Finding>? {
+  exports = parts.map(part => part.export())
+  regions.review(file, exports, 95.0) catch _ { return none }
+}
+
+test "regions in any order are refused as modeled, or else judged as their sum is" (seed: Int) {
+  declaration =
+    each("", "share x of requests", "amount x per requests", "amount x per requests spread 1")
+  file = metrics.parse("{declaration}\nm = 1000 * canary.x / canary.requests within 0 to 700")
+
+  var rng = random.new(seed), parts = List<Region>()
+  has_squares = rng.chance(0.7)
+  for _ in 0..=rng.below(4) { parts.push(draw_region(edit rng, has_squares)) }
+
+  whole = added_by_hand(parts)
+  is_refused = (parts + [whole]).any(part => part.refuses(declaration, whole))
+  expected: List<gate.Finding>? = if is_refused {
+    none
+  } else {
+    gate.review(file, whole.export(), 95.0)
+  }
+
+  expect findings_of(file, parts) == expected
+
+  rng.shuffle(edit parts)
+  expect findings_of(file, parts) == expected
 }
