@@ -59,3 +59,22 @@ grep -qF 'deep:1: the bases of stage_99999 form a loop' err
 { cat chain; echo 'kept = 100 * canary.stage_101 / canary.stage_100 within 0 to 100'; } > deep
 "$PROGRAM" deep counters > out
 grep -qF '99.9943 to 99.9999' out
+
+# 2,000 regions have 100 counters each, and their tenths add up to the same report as one export.
+awk 'BEGIN {
+  for (region = 0; region < 2000; region++) {
+    file = "region_" region
+    print "counter,canary,baseline\nrequests,500,4500" > file
+    for (i = 0; i < 100; i++) print "errors_" (i + region) % 100 ",0.1,0.9" > file
+    close(file)
+  }
+
+  print "counter,canary,baseline\nrequests,1000000,9000000" > "counters"
+  for (i = 0; i < 100; i++) {
+    print "errors_" i ",200,1800" > "counters"
+    print "m" i " = canary.errors_" i " / baseline.errors_" i " within 0 to 1"
+  }
+}' > many
+"$PROGRAM" many counters > expected
+"$PROGRAM" many region_* > out
+cmp expected out
