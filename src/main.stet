@@ -166,8 +166,12 @@ fn run(options: Options) -> u8 {
   claim if result == 0 or result == 1 {
     last read_metrics returned file
       and last read_exports returned exports
-      and sums.add_up(exports) returns whole
-      and (result == 0) == deserves_to_pass(file, whole, options.confidence)
+      and if exports is [only] {
+        (result == 0) == deserves_to_pass(file, only, options.confidence)
+      } else {
+        sums.add_up(exports) returns whole
+          and (result == 0) == deserves_to_pass(file, whole, options.confidence)
+      }
   }
 
   // The report is of those same inputs, and nothing else is printed.

@@ -11,12 +11,12 @@ pub type Fault = unknown(UnknownCounters) | broken(BrokenCounters)
 pub data FaultyExports { all: List<(Size, Fault)> }
 
 pub fn review(file: MetricsFile, exports: [Export], confidence: Confidence) -> List<Finding> {
+  if exports is [only] { return gate.review(file, only, confidence) }
+
   whole = sums.add_up(exports)
 
   // The sums would count a region's missing errors as none, and could hide its impossible totals.
-  // A single export is its own sum, which the gate checks.
-  if exports.size > 1 { check_each(file, exports, whole) }
-
+  check_each(file, exports, whole)
   gate.review(file, whole, confidence)
 }
 

@@ -13,8 +13,6 @@ pub data TooLarge { all: List<Counter> }
 
 // The result has every counter that any of the exports has.
 pub fn add_up(exports: [Export]) -> Export {
-  if exports is [only] { return only }
-
   var totals = Map<Counter, Total>(), too_large = List<Counter>()
   for counter, units in exact_sums(exports) {
     if nearest_total(units) is some(total) {
