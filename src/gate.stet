@@ -63,12 +63,12 @@ spec fn is_in_neither_window(name: Text, export: Export) -> Bool {
     and not export.totals.has(Counter { window: :baseline, name })
 }
 
-spec fn has_unknown_counter(file: MetricsFile, export: Export) -> Bool {
+pub spec fn has_unknown_counter(file: MetricsFile, export: Export) -> Bool {
   (any metric in file.metrics { names_unknown_counter(metric, file.declared, export) })
     or any name, _ in file.declared.by_name { is_in_neither_window(name, export) }
 }
 
-spec fn names_broken_counter(
+pub spec fn names_broken_counter(
   metric: Metric,
   declared: Declarations,
   export: Export,
@@ -80,7 +80,7 @@ spec fn names_broken_counter(
   }
 }
 
-spec fn exceeds_base(counter: Counter, declared: Declarations, export: Export) -> Bool {
+pub spec fn exceeds_base(counter: Counter, declared: Declarations, export: Export) -> Bool {
   declared.by_name.get(counter.name) is some(Declaration { kind: :share, base, .. })
     and export.totals.get(counter) is some(total)
     and export.totals.get(Counter { ..counter, name: base }) is some(items)
@@ -286,6 +286,14 @@ pub fn review(file: MetricsFile, export: Export, confidence: Confidence) -> List
     }
   }
 
+  claim if succeeds {
+    every i, metric in file.metrics {
+      every counter in file.declared.named_by(metric.formula) {
+        if has_no_requests(counter.window, export) { not result[i].passes() }
+      }
+    }
+  }
+
   // Nor on a total that's larger than its window's requests, if those are fewer than 100.
   claim if succeeds {
     every i, metric in file.metrics {
@@ -317,6 +325,24 @@ pub fn review(file: MetricsFile, export: Export, confidence: Confidence) -> List
 
 // `whole` is the sum of all the exports, and says which windows have requests.
 pub fn check_counters(file: MetricsFile, export: Export, whole: Export) {
+  claim if has_unknown_counter(file, export) {
+    fails UnknownCounters
+  } else if any metric in file.metrics {
+    names_broken_counter(metric, file.declared, export, whole)
+  } {
+    fails BrokenCounters
+  } else {
+    succeeds
+  }
+
+  claim if succeeds {
+    every metric in file.metrics {
+      every counter in file.declared.named_by(metric.formula) {
+        not squares.leaves_out(export, counter, whole)
+      }
+    }
+  }
+
   unknown = UnknownCounters {
     all: unknown_counters(file, export),
     declared: unknown_declared(file.declared, export),
@@ -424,6 +450,12 @@ fn broken_squares(file: MetricsFile, export: Export, whole: Export) -> Set<Broke
           and not has_no_requests(counter.window, whole) {
         not result.is_empty()
       }
+    }
+  }
+
+  claim every metric in file.metrics {
+    every counter in file.declared.named_by(metric.formula) {
+      if squares.leaves_out(export, counter, whole) { not result.is_empty() }
     }
   }
 

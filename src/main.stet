@@ -73,6 +73,20 @@ fn read_export(file: cli.FileOrDash) -> Export {
 }
 
 fn read_exports(files: [cli.FileOrDash]) -> List<Export> {
+  // Each is read once, in order, and none is read after one that's refused.
+  claim before read_export(file) {
+    read_export.calls.size < files.size
+      and identical(file, files[read_export.calls.size])
+      and not read_export failed _
+  }
+
+  claim fails == (read_export failed _)
+  claim if succeeds {
+    result.size == files.size
+      and read_export.calls.size == files.size
+      and every i, call in read_export.calls { identical(call.result, some(result[i])) }
+  }
+
   var exports = List<Export>()
   for file in files { exports.push(read_export(file)) }
   exports
@@ -80,9 +94,18 @@ fn read_exports(files: [cli.FileOrDash]) -> List<Export> {
 
 // An export that was added twice would look like twice the evidence.
 fn refuse_repeats(files: [cli.FileOrDash]) {
+  claim succeeds == every i in 0..files.size {
+    every j in 0..i { files[j].text() != files[i].text() }
+  }
+
   var seen = Set<Text>()
-  for file in files {
+  for at, file in files {
+    invariant every name: Text {
+      seen.has(name) == any j in 0..at { files[j].text() == name }
+    }
+
     if seen.has(file.text()) {
+      prove any j in 0..at { files[j].text() == files[at].text() }
       fail Refusal { messages: ["the export {file.text()} is given twice"] }
     }
 
@@ -161,6 +184,10 @@ fn run(options: Options) -> u8 {
   claim before read_exports(files) {
     identical(files, options.counters[..]) and read_exports never called
   }
+
+  // No export is counted twice.
+  claim before refuse_repeats(files) { identical(files, options.counters[..]) }
+  claim before read_exports(_) { refuse_repeats returned _ }
 
   // A script that sees exit code 0 may widen the rollout, and one that sees 1 has a reason not to.
   claim if result == 0 or result == 1 {

@@ -3,6 +3,7 @@ import ./counters { Export }
 import ./gate { BrokenCounters, Finding, UnknownCounters }
 import ./metrics { MetricsFile }
 import ./sampling { Confidence }
+import ./squares
 import ./sums
 
 pub type Fault = unknown(UnknownCounters) | broken(BrokenCounters)
@@ -10,7 +11,65 @@ pub type Fault = unknown(UnknownCounters) | broken(BrokenCounters)
 // Each fault comes with its export's position.
 pub data FaultyExports { all: List<(Size, Fault)> }
 
+spec fn is_faulty(export: Export, file: MetricsFile, whole: Export) -> Bool {
+  gate.has_unknown_counter(file, export) or any metric in file.metrics {
+    gate.names_broken_counter(metric, file.declared, export, whole)
+  }
+}
+
+spec fn adds_its_squares(export: Export, file: MetricsFile, whole: Export) -> Bool {
+  every metric in file.metrics {
+    every counter in file.declared.named_by(metric.formula) {
+      not squares.leaves_out(export, counter, whole)
+    }
+  }
+}
+
 pub fn review(file: MetricsFile, exports: [Export], confidence: Confidence) -> List<Finding> {
+  // One export is judged as it stands.
+  claim if exports is [only] {
+    if gate.review(file, only, confidence) returns findings {
+      succeeds and identical(result, findings)
+    } else {
+      fails
+    }
+  }
+
+  // Several are judged by their sums, unless one of those is too large or an export is faulty.
+  claim if exports.size != 1 {
+    if sums.add_up(exports) returns whole
+        and (every export in exports { not is_faulty(export, file, whole) })
+        and gate.review(file, whole, confidence) returns findings {
+      succeeds and identical(result, findings)
+    } else {
+      fails
+    }
+  }
+
+  // No region is left out of a named counter's total, or out of its squares.
+  claim if succeeds {
+    every export in exports {
+      every metric in file.metrics {
+        not gate.names_unknown_counter(metric, file.declared, export)
+      }
+    }
+  }
+
+  claim if succeeds and exports.size != 1 and sums.add_up(exports) returns whole {
+    every export in exports { adds_its_squares(export, file, whole) }
+  }
+
+  // A metric never passes on a share that's larger than its base in any one export.
+  claim if succeeds {
+    every export in exports {
+      every i, metric in file.metrics {
+        every counter in file.declared.named_by(metric.formula) {
+          if gate.exceeds_base(counter, file.declared, export) { not result[i].passes() }
+        }
+      }
+    }
+  }
+
   if exports is [only] { return gate.review(file, only, confidence) }
 
   whole = sums.add_up(exports)
@@ -21,6 +80,19 @@ pub fn review(file: MetricsFile, exports: [Export], confidence: Confidence) -> L
 }
 
 fn check_each(file: MetricsFile, exports: [Export], whole: Export) {
+  claim fails == any export in exports { is_faulty(export, file, whole) }
+
+  claim if succeeds {
+    every export in exports { adds_its_squares(export, file, whole) }
+  }
+
+  // Every faulty export is blamed, and no other is.
+  claim if fails FaultyExports { all } {
+    every position, export in exports {
+      is_faulty(export, file, whole) == any blamed in all { blamed.0 == position }
+    }
+  }
+
   var faults = List<(Size, Fault)>()
   for position, export in exports {
     gate.check_counters(file, export, whole) catch e {

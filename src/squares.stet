@@ -17,6 +17,17 @@ spec fn items_name(counter: Counter, declared: Declarations) -> Text {
   }
 }
 
+// The export adds to this counter's total in a window that has requests, but not to its squares.
+pub spec fn leaves_out(export: Export, counter: Counter, whole: Export) -> Bool {
+  counter.name != "requests"
+    and whole.totals.get(Counter { ..counter, name: "requests" }) is some(requests)
+    and requests > 0.0
+    and export.totals.get(counter) is some(total)
+    and total > 0.0
+    and export.squares(counter) is none
+    and whole.squares(counter) is not none
+}
+
 // The counter and its base have to be in the export. `whole` is the sum of all the exports.
 pub fn flaw(counter: Counter, declared: Declarations, export: Export, whole: Export) -> Flaw? {
   // A sum is measured against its own window's total, and its base if it's an amount's, or else the
@@ -32,10 +43,9 @@ pub fn flaw(counter: Counter, declared: Declarations, export: Export, whole: Exp
       and export.squares(counter) is some(sum)
       and is_too_small(sum, total, items))
 
-  if counter.name == requests_name or whole.requests(counter.window) == 0.0 { return none }
+  claim if leaves_out(export, counter, whole) { result is not none }
 
-  // A region that hasn't had the canary yet adds nothing to it.
-  if export.requests(counter.window) == 0.0 and export.total(counter) == 0.0 { return none }
+  if counter.name == requests_name or whole.requests(counter.window) == 0.0 { return none }
 
   if export.squares(counter) is some(sum) {
     per = summed_over(counter, declared)
@@ -45,6 +55,8 @@ pub fn flaw(counter: Counter, declared: Declarations, export: Export, whole: Exp
     } else {
       none
     }
+  } else if export.requests(counter.window) == 0.0 and export.total(counter) == 0.0 {
+    none  // A region that hasn't had the canary yet needs no squares for it.
   } else if export.squares(Counter { ..counter, window: counter.window.other() }) is not none {
     :one_sided
   } else if declared.kind_of(counter) is some(:amount(none)) {
