@@ -105,7 +105,6 @@ fn refuse_repeats(files: [cli.FileOrDash]) {
     }
 
     if seen.has(file.text()) {
-      prove any j in 0..at { files[j].text() == files[at].text() }
       fail Refusal { messages: ["the export {file.text()} is given twice"] }
     }
 

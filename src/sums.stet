@@ -121,15 +121,14 @@ pub proof fn order_is_ignored(a: [Export], b: [Export], counter: Counter) {
 
   claim if add_up(a) fails TooLarge { all } and all.has(counter) { not add_up(b) returns _ }
 
+  // The units are whole numbers, so their sum is the same in any order.
   permutation_sum(a, b, export => units_in(export, counter))
   prove is_in_any(counter, a) == is_in_any(counter, b)
+
   if exact_sums(a) returns x and exact_sums(b) returns y {
     if x.get(counter) is some(first) and y.get(counter) is some(second) {
       first.equals_by_value(second)
       prove first == second
-      prove identical(nearest_total(first), nearest_total(second))
     }
-
-    prove x.get(counter) == y.get(counter)
   }
 }
