@@ -4,6 +4,8 @@ import server/scenarios { CommandResult, run_command, start_command, write_file 
 
 const example_metrics: [u8] = embed "../example/metrics.txt"
 const example_counters: [u8] = embed "../example/counters.csv"
+const example_eu: [u8] = embed "../example/eu.csv"
+const example_us: [u8] = embed "../example/us.csv"
 const header = "counter,canary,baseline\n"
 
 fn with_tool(scene: fn()) {
@@ -31,6 +33,10 @@ test "the example passes" with scenarios {
   with_tool(() => {
     expect run_command("metrics counters") == CommandResult { stdout: expected }
     expect run_command("metrics -", input: example_counters) == CommandResult { stdout: expected }
+
+    write_file("eu", example_eu)
+    write_file("us", example_us)
+    expect run_command("metrics eu us") == CommandResult { stdout: expected }
   })
 }
 
