@@ -623,6 +623,61 @@ test "each export with an unknown or broken counter is named" with scenarios {
   })
 }
 
+test "a region can't add to an amount without adding to its base" with scenarios {
+  with_tool(() => {
+    write_file("metrics", "amount ms per calls\nmean_ms = canary.ms / canary.calls within 0 to 110")
+    write_export(
+      "eu.csv",
+      "requests,20000,400000 calls,20000,400000 ms,2000000,40000000 ms_squares,400000000,8000000000",
+    )
+    write_export(
+      "us.csv",
+      "requests,500,400000 calls,0,400000 ms,100000,40000000 ms_squares,0,8000000000",
+    )
+    expect run_command("metrics eu.csv us.csv")
+      == refused(["us.csv: canary.ms is above 0, though canary.calls is 0"])
+  })
+}
+
+test "nor to any named total without requests" with scenarios {
+  with_tool(() => {
+    write_file("metrics", "success = canary.ok / canary.requests within 0.97 to 1.1")
+    write_export("eu.csv", "requests,20000,400000 ok,18000,399000")
+    write_export("us.csv", "requests,0,400000 ok,2000,399000")
+    expect run_command("metrics eu.csv us.csv")
+      == refused(["us.csv: canary.ok is above 0, though canary.requests is 0"])
+  })
+}
+
+test "zeros and unnamed counters are fine, and a base that's 0 everywhere gives no data"
+    with scenarios {
+  lines = """
+    amount db_ms per db_calls spread 1
+    errors_per_1000 = 1000 * canary.errors / canary.requests within 0 to 2
+    db_per_call = canary.db_ms / canary.db_calls within 0 to 140
+    """
+  expected = """
+    metric           estimate  95% interval      tolerance           result
+    errors_per_1000    1.1500  0.7663 to 1.7258  0.0000 to 2.0000    pass
+    db_per_call             -  -                 0.0000 to 140.0000  no data: the canary has too few db_calls
+
+    HOLD: 1 of 2 metrics passed
+
+    """
+  with_tool(() => {
+    write_file("metrics", lines)
+    write_export(
+      "eu.csv",
+      "requests,20000,400000 errors,23,410 db_calls,0,9000 db_ms,250,900000 restarts,0,1",
+    )
+    write_export(
+      "us.csv",
+      "requests,0,550000 errors,0,580 db_calls,0,12000 db_ms,0,1200000 restarts,3,2",
+    )
+    expect run_command("metrics eu.csv us.csv") == CommandResult { exit_code: 1, stdout: expected }
+  })
+}
+
 test "a report that can't be written is never a pass" with scenarios {
   with_tool(() => {
     process = start_command("metrics counters")
