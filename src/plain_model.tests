@@ -374,10 +374,8 @@ fn added_by_hand(parts: [Region]) -> Region {
 fn Region.refuses(self, declaration: Str, whole: Region) -> Bool {
   x = @x else return true
   if whole.requests == 0 or (@requests == 0 and x == 0) { return false }
-  if declaration.starts_with("share") and x > @requests { return true }
-  if @squares is some(squares) {
-    return @requests > 0 and 100 * squares * @requests < 99 * x * x
-  }
+  if @requests == 0 or (declaration.starts_with("share") and x > @requests) { return true }
+  if @squares is some(squares) { return 100 * squares * @requests < 99 * x * x }
 
   declaration == "amount x per requests" or (x > 0 and whole.squares is not none)
 }

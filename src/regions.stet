@@ -1,5 +1,6 @@
 // Reviews the sums of several exports, one from each region.
-import ./counters { Export }
+import ./counters { Counter, Export }
+import ./declarations { Declaration }
 import ./gate { BrokenCounters, Finding, UnknownCounters }
 import ./metrics { MetricsFile }
 import ./sampling { Confidence }
@@ -23,6 +24,14 @@ spec fn adds_its_squares(export: Export, file: MetricsFile, whole: Export) -> Bo
       not squares.leaves_out(export, counter, whole)
     }
   }
+}
+
+// The export has some of this counter, and none of `other` in the same window.
+spec fn has_without(export: Export, counter: Counter, other: Text) -> Bool {
+  export.totals.get(counter) is some(total)
+    and total > 0.0
+    and export.totals.get(Counter { ..counter, name: other }) is some(items)
+    and items == 0.0
 }
 
 pub fn review(file: MetricsFile, exports: [Export], confidence: Confidence) -> List<Finding> {
@@ -65,6 +74,33 @@ pub fn review(file: MetricsFile, exports: [Export], confidence: Confidence) -> L
       every i, metric in file.metrics {
         every counter in file.declared.named_by(metric.formula) {
           if gate.exceeds_base(counter, file.declared, export) { not result[i].passes() }
+        }
+      }
+    }
+  }
+
+  // Nor on a total that one of them has without requests, or an amount that it has without its
+  // base.
+  claim if succeeds {
+    every export in exports {
+      every i, metric in file.metrics {
+        every counter in file.declared.named_by(metric.formula) {
+          if has_without(export, counter, "requests") { not result[i].passes() }
+        }
+      }
+    }
+  }
+
+  claim if succeeds {
+    every export in exports {
+      every i, metric in file.metrics {
+        every step in metric.formula {
+          if step is :variable(amount)
+              and file.declared.by_name.get(amount.name)
+                is some(Declaration { kind: :amount(_), base, .. })
+              and has_without(export, amount, base) {
+            not result[i].passes()
+          }
         }
       }
     }

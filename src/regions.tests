@@ -98,3 +98,20 @@ test "a total from an export with no requests is still checked, if the window ha
   idle = findings_for("share x of requests", [stray, "requests,0,9 x,1,1 x_squares,1,1"])
   expect idle[0].outcome == :no_data(:no_requests(:canary))
 }
+
+test "a run is refused exactly when a region has a named total that nothing there produced" {
+  (window, header) = each(("canary", "canary,baseline"), ("baseline", "baseline,canary"))
+  (requests, calls, x) = (each(0, 500), each(0, 200), each(0.0, 1e-300, 7.0))
+  (other_requests, other_calls) = each((0, 0), (500, 0), (500, 200))
+  exports = [(requests, calls, x), (other_requests, other_calls, 0.0)].map(((r, c, total)) => {
+    counters.parse("counter,{header}\nrequests,{r},9\ncalls,{c},0\nx,{total},5\nunnamed,3,3\n")
+  })
+
+  is_amount = each(false, true)
+  declaration = if is_amount { "amount x per calls spread 1" } else { "" }
+  file = metrics.parse("{declaration}\nm = {window}.x within 0 to 1000")
+  lacks_requests = requests == 0 and (x > 0.0 or (is_amount and calls > 0))
+  lacks_base = is_amount and x > 0.0 and calls == 0 and other_calls > 0
+  is_refused = review(file, exports, 95.0).is_empty() catch FaultyExports { .. } { true }
+  expect is_refused == (other_requests > 0 and (lacks_requests or lacks_base))
+}
