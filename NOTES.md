@@ -2,11 +2,7 @@
 
 ## Open questions about the spec
 
-- **Should one export be able to refuse a run whose sums look sound?** The ticket only says to add
-  them up. But a sum would count a missing `errors` as none, and hide one region's impossible share or
-  squares. Rules 5, 9, 11 and 14 forbid that, so for now they apply to each export as well as the sums.
-- **May only some of the exports have a counter's squares?** Their sum would be too small, and the
-  interval too narrow. So for now that's refused (rule 18), and the row has to be in all or in none.
+None.
 
 ## Rules that must always hold
 
@@ -33,6 +29,8 @@
 17. With one export, the report, the messages about it and the exit code are as they were before there
     could be several.
 18. A named counter never passes a release on a sum of squares that leaves out part of its total.
+19. A named total never passes a release if an export has it without requests, or an amount without its
+    base.
 
 In all of these, naming a counter also names its whole chain of bases, in that window. A window is all
 of the exports together, and its totals are the sums of theirs.
@@ -72,7 +70,8 @@ of the exports together, and its totals are the sums of theirs.
   there.
 - A broken sum of squares is named once, however many formulas need it. The other window's squares
   make a missing one one-sided even if that window has no requests.
-- Shares that are larger than their bases and broken squares are named in one refusal, shares first.
+- Shares that are larger than their bases, broken squares, and totals without requests or a base are
+  named in one refusal, in that order. A counter with several of those faults is named for each.
 - A share that's measured as if it were undeclared is still checked as a share, and names its bases.
 - The export's columns may come in any order, and extra columns are ignored.
 - A name in the metrics file has ASCII letters, digits, `_`, `.` and `:`, and its case matters.

@@ -1,5 +1,5 @@
 // The decision: which metrics pass, and whether the release does.
-import ./counters { Counter, Export, Window }
+import ./counters { Counter, Export, Window, requests_name }
 import ./declarations { Declaration, Declarations }
 import ./expression { Step }
 import ./interval { NoInterval }
@@ -20,7 +20,11 @@ pub data UnknownCounters { all: Set<Unknown>, declared: List<Text> }
 // `counter` is the one that a formula names, and the flaw is in its sum of squares.
 pub data Broken { counter: Counter, flaw: Flaw }
 pub data Oversized { share: Counter, base: Counter }
-pub data BrokenCounters { shares: Set<Oversized>, sums: Set<Broken> }
+
+// An export has some of `total`, but none of the requests or the base that would have produced it.
+pub data Stray { total: Counter, lacks: Counter }
+
+pub data BrokenCounters { shares: Set<Oversized>, sums: Set<Broken>, strays: Set<Stray> = Set() }
 
 // Why an amount can't be measured.
 pub type Scarcity = too_few(base: Counter) | zero(amount: Counter)
@@ -77,7 +81,25 @@ pub spec fn names_broken_counter(
   any counter in declared.named_by(metric.formula) {
     (exceeds_base(counter, declared, export) and not has_no_requests(counter.window, whole))
       or squares.flaw(counter, declared, export, whole) is not none
+      or is_stray(counter, declared, export, whole)
   }
+}
+
+// The export has none of this counter, though the sum of all the exports has some.
+spec fn is_only_elsewhere(counter: Counter, export: Export, whole: Export) -> Bool {
+  export.totals.get(counter) is some(own)
+    and own == 0.0
+    and whole.totals.get(counter) is some(sum)
+    and sum > 0.0
+}
+
+spec fn is_stray(counter: Counter, declared: Declarations, export: Export, whole: Export) -> Bool {
+  export.totals.get(counter) is some(total)
+    and total > 0.0
+    and not has_no_requests(counter.window, whole)
+    and (has_no_requests(counter.window, export)
+      or (declared.by_name.get(counter.name) is some(Declaration { kind: :amount(_), base, .. })
+        and is_only_elsewhere(Counter { ..counter, name: base }, export, whole)))
 }
 
 pub spec fn exceeds_base(counter: Counter, declared: Declarations, export: Export) -> Bool {
@@ -159,6 +181,18 @@ spec fn has_scarce_amount(
   any step in metric.formula { is_scarce(step, window, declared, export) }
 }
 
+// No base is an amount, so a formula only names the amounts that are written in it.
+pub spec fn is_amount_in(metric: Metric, counter: Counter, declared: Declarations) -> Bool {
+  declared.by_name.get(counter.name) is some(Declaration { kind: :amount(_), .. })
+    and any step in metric.formula { step is :variable(written) and written == counter }
+}
+
+spec fn has_no_base(counter: Counter, declared: Declarations, export: Export) -> Bool {
+  declared.base_of(counter) is some(base)
+    and export.totals.get(base) is some(items)
+    and items == 0.0
+}
+
 // The reason is about the formula's first such amount, and blames its base if that's below 100.
 spec fn is_first_scarcity(
   reason: Scarcity,
@@ -235,9 +269,10 @@ pub fn review(file: MetricsFile, export: Export, confidence: Confidence) -> List
   }
 
   claim if fails { interval.compute never called }
-  claim if fails BrokenCounters { shares, sums } {
+  claim if fails BrokenCounters { shares, sums, strays } {
     identical(shares, oversized_shares(file, export, export))
       and identical(sums, broken_squares(file, export, export))
+      and strays.is_empty()
   }
 
   claim if fails UnknownCounters { all, declared } {
@@ -312,6 +347,18 @@ pub fn review(file: MetricsFile, export: Export, confidence: Confidence) -> List
     }
   }
 
+  // Nor on an amount that has none of its base.
+  claim if succeeds {
+    every i, metric in file.metrics {
+      every counter in file.declared.named_by(metric.formula) {
+        if is_amount_in(metric, counter, file.declared)
+            and has_no_base(counter, file.declared, export) {
+          not result[i].passes()
+        }
+      }
+    }
+  }
+
   check_counters(file, export, whole: export)
   z = sampling.z_score(confidence)
   file.metrics.map(metric => {
@@ -323,7 +370,8 @@ pub fn review(file: MetricsFile, export: Export, confidence: Confidence) -> List
   })
 }
 
-// `whole` is the sum of all the exports, and says which windows have requests.
+// `whole` is the sum of all the exports, and says which windows have requests, and which have a
+// base.
 pub fn check_counters(file: MetricsFile, export: Export, whole: Export) {
   claim if has_unknown_counter(file, export) {
     fails UnknownCounters
@@ -353,9 +401,12 @@ pub fn check_counters(file: MetricsFile, export: Export, whole: Export) {
   broken = BrokenCounters {
     shares: oversized_shares(file, export, whole),
     sums: broken_squares(file, export, whole),
+    strays: stray_totals(file, export, whole),
   }
 
-  if not broken.shares.is_empty() or not broken.sums.is_empty() { fail broken }
+  if not broken.shares.is_empty() or not broken.sums.is_empty() or not broken.strays.is_empty() {
+    fail broken
+  }
 }
 
 fn unknown_counters(file: MetricsFile, export: Export) -> Set<Unknown> {
@@ -476,6 +527,51 @@ fn broken_squares(file: MetricsFile, export: Export, whole: Export) -> Set<Broke
   found
 }
 
+fn stray_totals(file: MetricsFile, export: Export, whole: Export) -> Set<Stray> {
+  // Every one that a formula names is reported, and no other total is.
+  claim every metric in file.metrics {
+    every total in file.declared.named_by(metric.formula) {
+      if is_stray(total, file.declared, export, whole) {
+        lacking_source(total, file.declared, export, whole) is some(lacks)
+          and result.has(Stray { total, lacks })
+      }
+    }
+  }
+
+  claim every stray in result {
+    is_named(stray.total, file) and is_stray(stray.total, file.declared, export, whole)
+  }
+
+  var found = Set<Stray>()
+  for metric in file.metrics {
+    for total in file.declared.named_by(metric.formula) {
+      if lacking_source(total, file.declared, export, whole) is some(lacks) {
+        found.add(Stray { total, lacks })
+      }
+    }
+  }
+
+  found
+}
+
+// Returns the requests or the amount's base, if this export has the total without them. Where no
+// export has any, the metric has no data instead.
+fn lacking_source(
+  total: Counter,
+  declared: Declarations,
+  export: Export,
+  whole: Export,
+) -> Counter? {
+  claim (result is not none) == is_stray(total, declared, export, whole)
+
+  if export.total(total) == 0.0 or whole.requests(total.window) == 0.0 { return none }
+  if export.requests(total.window) == 0.0 { return Counter { ..total, name: requests_name } }
+  if declared.kind_of(total) is not some(:amount(_)) { return none }
+
+  base = try declared.base_of(total)
+  if export.total(base) == 0.0 and whole.total(base) > 0.0 { base } else { none }
+}
+
 // Every metric needs the canary, since a formula over the baseline alone says nothing about it.
 fn empty_window(metric: Metric, export: Export) -> Window? {
   claim (result is not none) == has_empty_window(metric, export)
@@ -523,6 +619,14 @@ fn measure(metric: Metric, declared: Declarations, export: Export, z: F64) -> Ou
   claim is_outcome_of(result, metric, declared, export, z)
   claim (result is :measured(_, bounds) and metric.band.contains(bounds))
     == is_within_tolerance(metric, declared, export, z)
+  claim every counter: Counter {
+    if is_amount_in(metric, counter, declared) and has_no_base(counter, declared, export) {
+      result is :no_data(_)
+    }
+  } by {
+    unfold has_scarce_amount(:canary, metric, declared, export)
+    unfold has_scarce_amount(:baseline, metric, declared, export)
+  }
 
   if empty_window(metric, export) is some(window) { return :no_data(:no_requests(window)) }
   for window in [Window.canary, :baseline] {

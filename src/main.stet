@@ -2,7 +2,7 @@ import cli
 import io
 import system
 import ./counters { Export }
-import ./gate { Broken, BrokenCounters, Finding, Oversized, Unknown, UnknownCounters }
+import ./gate { Broken, BrokenCounters, Finding, Oversized, Stray, Unknown, UnknownCounters }
 import ./interval
 import ./metrics { MetricsFile }
 import ./regions { Fault, FaultyExports }
@@ -137,9 +137,10 @@ fn explain(fault: Fault) -> List<Text> {
       declared.map(name => explain_unknown_declared(name))
         + all.map(unknown => explain_unknown(unknown))
     }
-    :broken(BrokenCounters { shares, sums }) => {
+    :broken(BrokenCounters { shares, sums, strays }) => {
       shares.map(oversized => explain_oversized(oversized))
         + sums.map(broken => explain_broken(broken))
+        + strays.map(stray => explain_stray(stray))
     }
   }
 }
@@ -164,6 +165,10 @@ fn explain_broken(broken: Broken) -> Text {
     :partial => "{name} is missing, though another export has it"
     :too_small(per) => "{name} is too small to be possible for its total and {per}"
   }
+}
+
+fn explain_stray(stray: Stray) -> Text {
+  "{stray.total.full_name()} is above 0, though {stray.lacks.full_name()} is 0"
 }
 
 fn print_error(message: Str) { Log.line("canary-ratio: {system.unquoted_line(message)}") }

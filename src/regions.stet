@@ -1,6 +1,5 @@
 // Reviews the sums of several exports, one from each region.
 import ./counters { Counter, Export }
-import ./declarations { Declaration }
 import ./gate { BrokenCounters, Finding, UnknownCounters }
 import ./metrics { MetricsFile }
 import ./sampling { Confidence }
@@ -79,26 +78,15 @@ pub fn review(file: MetricsFile, exports: [Export], confidence: Confidence) -> L
     }
   }
 
-  // Nor on a total that one of them has without requests, or an amount that it has without its
-  // base.
+  // Nor on a total that an export has without requests, or an amount without its base.
   claim if succeeds {
     every export in exports {
       every i, metric in file.metrics {
         every counter in file.declared.named_by(metric.formula) {
-          if has_without(export, counter, "requests") { not result[i].passes() }
-        }
-      }
-    }
-  }
-
-  claim if succeeds {
-    every export in exports {
-      every i, metric in file.metrics {
-        every step in metric.formula {
-          if step is :variable(amount)
-              and file.declared.by_name.get(amount.name)
-                is some(Declaration { kind: :amount(_), base, .. })
-              and has_without(export, amount, base) {
+          if has_without(export, counter, "requests")
+              or (gate.is_amount_in(metric, counter, file.declared)
+                and file.declared.base_of(counter) is some(base)
+                and has_without(export, counter, base.name)) {
             not result[i].passes()
           }
         }

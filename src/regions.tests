@@ -1,6 +1,6 @@
 import ./counters { Counter }
 import ./fixtures { export_of }
-import ./gate { Broken, Oversized, Unknown }
+import ./gate { Broken, Oversized, Stray, Unknown }
 import ./metrics
 import ./squares { Flaw }
 
@@ -88,12 +88,23 @@ test "an export whose total is 0 leaves nothing out" {
     == findings_for(declaration, [full])
 }
 
+// Adds that each of these counters is in an export that has no requests.
+fn with_strays(fault: Fault, names: [Text]) -> Fault {
+  :broken(broken) = fault else panic("only a known counter can be stray")
+  lacks = Counter { window: :canary, name: "requests" }
+  strays = names.map(name => Stray { total: Counter { window: :canary, name }, lacks })
+  :broken(BrokenCounters { ..broken, strays: Set.of(strays) })
+}
+
 test "a total from an export with no requests is still checked, if the window has some" {
   sound = "requests,900,9 calls,900,9 x,800,9 x_squares,800,9"
   stray = "requests,0,9 calls,5,9 x,50,9"
-  expect_fault("share x of requests", sound, "{stray} x_squares,500,9", oversized())
-  expect_fault("amount x per calls", sound, "{stray} x_squares,9,9", flawed(:too_small("calls")))
-  expect_fault("", sound, stray, flawed(:partial))
+  too_small = with_strays(flawed(:too_small("calls")), ["x", "calls"])
+  expect_fault("share x of requests", sound, "{stray} x_squares,500,9", with_strays(oversized(), [
+    "x",
+  ]))
+  expect_fault("amount x per calls", sound, "{stray} x_squares,9,9", too_small)
+  expect_fault("", sound, stray, with_strays(flawed(:partial), ["x"]))
 
   idle = findings_for("share x of requests", [stray, "requests,0,9 x,1,1 x_squares,1,1"])
   expect idle[0].outcome == :no_data(:no_requests(:canary))
