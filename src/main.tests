@@ -406,6 +406,26 @@ test "a share of another counter varies with it, unless that's below 100" with s
   })
 }
 
+test "a total near 0 has the bounds of no errors" with scenarios {
+  lines = ["errors", "timeouts", "resets"].map(name => {
+    "{name}_per_1000 = 1000 * canary.{name} / canary.requests within 0 to 2"
+  })
+
+  rows = "requests,50000,950000 errors,2.7e-17,990 timeouts,4.2e-22,120 resets,2.964393875e-314,14"
+  expected = """
+    metric             estimate  95% interval      tolerance         result
+    errors_per_1000      0.0000  0.0000 to 0.0769  0.0000 to 2.0000  pass
+    timeouts_per_1000    0.0000  0.0000 to 0.0769  0.0000 to 2.0000  pass
+    resets_per_1000      0.0000  0.0000 to 0.0769  0.0000 to 2.0000  pass
+
+    PASS: 3 of 3 metrics passed
+
+    """
+  with_tool(() => {
+    expect run_on(lines, rows) == CommandResult { stdout: expected }
+  })
+}
+
 test "an amount has the same interval in seconds and in milliseconds" with scenarios {
   lines: List<Text> = [
     "amount seconds per requests",
