@@ -361,3 +361,12 @@ test "with one database call in 50 requests, a 95% interval holds the truth abou
 
   expect 460 <= hits <= 490
 }
+
+test "a formula that can't be negative has no bound below 0, at any size" {
+  formula = each(per_thousand, "canary.errors", "canary.errors + 3 * baseline.errors")
+  var rng = random.new(4)
+  for _ in 0..600 {
+    total = (1.0 + rng.float()).ldexp(-40 - rng.below(60))
+    expect interval_of(formula, "requests,50000,1000 errors,{total},{total}").low.sign() >= 0
+  }
+}

@@ -1,4 +1,5 @@
 import math { tau }
+import random
 
 fn z_to_four_places(confidence: Confidence) -> Text { z_score(confidence).to_fixed(4) }
 
@@ -62,4 +63,25 @@ test "a sum of squares widens the limits, and never narrows them" {
 test "a total could always be higher, and never negative" (total: u32, more_requests: u32) {
   number = at_same_traffic(F64(total), F64(more_requests) + 1.0, z_score(each(50.0, 95.0, 99.999)))
   expect number.up > 0.0 and 0.0 <= number.down <= number.observed
+}
+
+// Each power of two that a total can have is about as likely as any other.
+fn draw_total(edit rng: random.Rng) -> F64 { (1.0 + rng.float()).ldexp(rng.below(2090) - 1074) }
+
+// A limit that isn't a number gives no data, so it does no harm.
+fn is_below_zero(number: Uncertain, anchor: F64 = 0.0) -> Bool {
+  anchor + (number.observed - number.down) < 0.0
+}
+
+test "no low limit is below 0, at any size" (seed: Int) {
+  var rng = random.new(seed)
+  z = z_score(each(50.0, 95.0, 99.999))
+  for _ in 0..100 {
+    (total, base, other) = (draw_total(edit rng), draw_total(edit rng), draw_total(edit rng))
+    expect not is_below_zero(traffic(base, z))
+    expect not is_below_zero(at_same_traffic(total, base, z))
+    expect not is_below_zero(at_same_traffic(total, base, z, squares: other))
+    expect not is_below_zero(share(min(total, base), max(total, base), z).distance)
+    expect not is_below_zero(amount(total, base, z, spread: other).distance, anchor: total)
+  }
 }
