@@ -31,6 +31,7 @@ None.
 18. A named counter never passes a release on a sum of squares that leaves out part of its total.
 19. A named total never passes a release if an export has it without requests, or an amount without its
     base.
+20. A count's low limit is never below 0.
 
 In all of these, naming a counter also names its whole chain of bases, in that window. A window is all
 of the exports together, and its totals are the sums of theirs.

@@ -20,11 +20,15 @@ pub fn z_score(confidence: Confidence) -> F64 {
   high
 }
 
+// `part_down` is a part of the count, and at most 1. So however it's scaled or rounded, it can't
+// come to more than the whole.
+type Reach { part_down: F64, up: F64 }
+
 // The score interval for a Poisson count. Unlike count ± z √count, it leaves room above a count of
 // zero, and never reaches below zero.
-fn count_of_events(count: F64, z: F64) -> Uncertain {
+fn count_of_events(count: F64, z: F64) -> Reach {
   up = z * z / 2.0 + z * (count + z * z / 4.0).sqrt()
-  Uncertain { observed: count, down: up * (count / (count + up)), up }
+  Reach { part_down: up / (count + up), up }
 }
 
 // The factor by which a window's traffic could differ. It moves all of the window's totals
@@ -33,7 +37,7 @@ pub fn traffic(requests: Total, z: F64) -> Uncertain {
   require requests > 0.0
 
   count = count_of_events(requests, z)
-  Uncertain { observed: 1.0, down: count.down / requests, up: count.up / requests }
+  Uncertain { observed: 1.0, down: count.part_down, up: count.up / requests }
 }
 
 // How a total could differ if the traffic were the same. `squares` is the sum of the square of what
@@ -50,7 +54,7 @@ pub fn at_same_traffic(total: Total, requests: Total, z: F64, squares: Total? = 
   if squares is some(sum) and total > 0.0 { event_size = max(event_size, sum / total - mean) }
 
   count = count_of_events(total / event_size, z)
-  Uncertain { observed: total, down: count.down * event_size, up: count.up * event_size }
+  Uncertain { observed: total, down: count.part_down * total, up: count.up * event_size }
 }
 
 // How a total could differ if its base were the same: `anchor`, plus or minus `distance`.
@@ -93,6 +97,6 @@ pub fn amount(total: Total, base: Total, z: F64, spread: F64, squares: Total? = 
 
   // Scaled to the same size, n events have the limits that one event has at z / √n.
   factor = count_of_events(1.0, z * deviation / base.sqrt())
-  distance = Uncertain { observed: 0.0, down: factor.down * total, up: factor.up * total }
+  distance = Uncertain { observed: 0.0, down: factor.part_down * total, up: factor.up * total }
   Anchored { anchor: total, operator: :add, distance }
 }
