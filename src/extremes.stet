@@ -7,40 +7,46 @@
 import random
 import ./expression { Expression }
 import ./sampling { Uncertain }
-
-// The expression or its gradient was too large for a float at a plausible point.
-pub type Overflow {}
+import ./wide { Overflow, Wide }
 
 const scattered_starts = 8
-const max_lone_starts = 64  // A climb's cost grows as the square of the formula's size.
+const max_lone_starts = 64
 const max_climbing_steps = 5000
 const max_step_halvings = 20
 
 // A climb ends when a step adds less than this share of all that the climb has gained.
 const negligible_gain = 1e-9
 
-// An exact slope is measured over this share of a variable's reach.
-const slope_step = 1e-6
+const least_wide_bits = 128
 
 table Goal | sign: F64 {
   lowest   | -1.0
   highest  | 1.0
 }
 
-// Returns plausible points, among which are the lowest and the highest that were found.
+// Returns plausible points, among which are the lowest and the highest that were found. It fails if
+// the expression or its gradient is too large for a float at a plausible point.
 pub fn candidates(expression: Expression, variables: [Uncertain]) -> List<List<F64>> {
   observed = variables.map(variable => variable.observed)
   trial = try_floats(expression, variables, observed)
-  is_exact = trial.blurs(trial.change)
+
+  // The slope against a tiny operand can overflow, though the operand's own slope makes up for it.
+  is_blurred = trial.blurs(trial.change)
+    or (trial.error.is_finite()
+      and not expression.gradient(trial.probe).all(slope => slope.is_finite()))
 
   var found = List<List<F64>>()
   for goal in Goal.all {
-    var climber = Climber { expression, variables, observed, goal, is_exact }
+    var climber = Climber { expression, variables, observed, goal }
+    if is_blurred {
+      climber.precision = trial.enough_precision(expression, observed)
+    }
+
     var best = climber.highest_summit()
 
     // One bound can be far nearer than the other, and the floats have to be good enough for each.
-    if not is_exact and trial.blurs(expression.value(best.point) - expression.value(observed)) {
-      climber.is_exact = true
+    if not is_blurred and trial.blurs(expression.value(best.point) - expression.value(observed)) {
+      climber.precision = trial.enough_precision(expression, observed)
       best = climber.highest_summit()
     }
 
@@ -51,8 +57,8 @@ pub fn candidates(expression: Expression, variables: [Uncertain]) -> List<List<F
   found
 }
 
-// The exact change from the observed point to another, and how far floats are from it.
-type FloatTrial { change: F64, error: F64 }
+// The exact change from the observed point to `probe`, and how far floats are from it.
+type FloatTrial { probe: List<F64>, change: F64, error: F64 }
 
 // Floats can lose a term beside a far larger one, or flush it to zero, and a climb would then see
 // flat ground. This tries one point, where the variables move unequally so that they don't cancel.
@@ -60,11 +66,33 @@ fn try_floats(expression: Expression, variables: [Uncertain], observed: [F64]) -
   probe = edge(variables, List.filled_by(variables.size, i => F64(i + 1).sqrt()))
   change = expression.exact_change(observed, probe) else fail Overflow {}
   error = (expression.value(probe) - expression.value(observed) - change).abs()
-  FloatTrial { change, error }
+  FloatTrial { probe, change, error }
 }
 
-// Exact climbs are slow, so they aren't worth it for an error that's far below a basis point.
+// Wide floats are slow, so they aren't worth it for an error that's far below a basis point.
 fn FloatTrial.blurs(self, distance: F64) -> Bool { @error > max(distance.abs() / 1e6, 1e-8) }
+
+// How many bits to work in, and the expression's value at the observed point in that many.
+type Precision { bits: Size, estimate: Wide }
+
+// A value is taken relative to the estimate, so that its float keeps the difference.
+fn Precision.change(self, expression: Expression, point: [F64]) -> F64 {
+  expression.wide_value(point, @bits).plus(@estimate.negated()).to_float()
+}
+
+// Doubles the bits until they give the exact change, as nearly as a float can tell.
+fn FloatTrial.enough_precision(self, expression: Expression, observed: [F64]) -> Precision {
+  var bits = least_wide_bits
+  loop {
+    {
+      precision = Precision { bits, estimate: expression.wide_value(observed, bits) }
+      error = (precision.change(expression, @probe) - @change).abs()
+      if error <= max(@change.abs(), 1.0) * 1e-15 { return precision }
+    } catch Overflow {} {}  // With too few bits, a divisor can round to zero.
+
+    bits *= 2
+  }
+}
 
 // The gradient is zero for a square of equal counts, or a product of counts that are zero, and it
 // can lead to the lesser of two summits. So climbs start in these directions too.
@@ -100,23 +128,17 @@ type Climber {
   variables: [Uncertain],
   observed: [F64],
   goal: Goal,
-  is_exact: Bool,
+  precision: Precision? = none,  // This is none where ordinary floats will do.
 }
 
-// An exact value is taken relative to the observed point, so that its float keeps the difference.
 fn Climber.value(self, point: [F64]) -> F64 {
-  if not @is_exact { return @expression.value(point) }
-  @expression.exact_change(@observed, point) else fail Overflow {}
+  precision = @precision else return @expression.value(point)
+  precision.change(@expression, point)
 }
 
 fn Climber.gradient(self, point: [F64]) -> List<F64> {
-  if not @is_exact { return @expression.gradient(point) }
-  List.filled_by(point.size, i => {
-    var nearby = copy point
-    nearby[i] += @variables[i].up * slope_step
-    change = @expression.exact_change(point, nearby) else fail Overflow {}
-    change / (nearby[i] - point[i])
-  })
+  precision = @precision else return @expression.gradient(point)
+  @expression.wide_gradient(point, precision.bits)
 }
 
 // `height` is the climber's value, negated if the goal is the lowest.

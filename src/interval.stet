@@ -7,6 +7,7 @@ import ./extremes
 import ./factors { Factor }
 import ./fraction { Fraction }
 import ./sampling { Anchored, Uncertain }
+import ./wide
 
 // These are exact, and haven't been rounded yet. `estimate` is the value at the observed totals.
 pub data Interval { estimate: Fraction, low: Fraction, high: Fraction }
@@ -80,7 +81,7 @@ fn plausible_range(
 
   model = Model.of(factors.expand(formula, declared, export), declared, export, z)
   estimate = model.exact_value(model.variables.map(variable => variable.observed))
-  points = extremes.candidates(model.expression, model.variables) catch extremes.Overflow {} {
+  points = extremes.candidates(model.expression, model.variables) catch wide.Overflow {} {
     fail NoInterval.overflow
   }
 
