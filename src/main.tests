@@ -426,6 +426,55 @@ test "a total near 0 has the bounds of no errors" with scenarios {
   })
 }
 
+test "100 orders have the same interval as one counter and as 50" with scenarios {
+  stores = List.filled_by(50, i => "orders_{i}")
+  sum = stores.map(name => "canary.{name}").join(" + ")
+  lines: List<Text> = [
+    "by_store = 1000 * ({sum}) / canary.requests within 8.8 to 20",
+    "in_all = 1000 * canary.orders / canary.requests within 8.8 to 20",
+  ]
+  rows = "requests,10000,190000 orders,100,1900 {stores.map(name => "{name},2,38").join(" ")}"
+  expected = """
+    metric    estimate  95% interval       tolerance          result
+    by_store   10.0000  8.2227 to 12.1615  8.8000 to 20.0000  fail
+    in_all     10.0000  8.2227 to 12.1615  8.8000 to 20.0000  fail
+
+    HOLD: 0 of 2 metrics passed
+
+    """
+  with_tool(() => {
+    expect run_on(lines, rows) == CommandResult { exit_code: 1, stdout: expected }
+  })
+}
+
+test "weighted sums, sums of shares and ratios follow the same rule" with scenarios {
+  lines: List<Text> = [
+    "share basic of requests",
+    "share plus of requests",
+    "share pro of requests",
+    "signups = 1000 * (canary.basic + canary.plus + canary.pro) / canary.requests within 1.2 to 10",
+    "harm = 1000 * (canary.errors + 3 * canary.timeouts + 10 * canary.crashes) / canary.requests within 0 to 15",
+    "quiet = 1000 * (canary.e500 + canary.e502 + canary.e503) / canary.requests within 0 to 1.5",
+    "error_ratio = (canary.errors / canary.requests) / (baseline.errors / baseline.requests) within 0 to 3.5",
+  ]
+  rows = "requests,5000,20000 basic,6,30 plus,4,14 pro,2,9 errors,8,28 timeouts,3,11 crashes,1,2"
+    + " e500,0,1 e502,0,0 e503,0,2"
+  expected = """
+    metric       estimate  99% interval       tolerance          result
+    signups        2.4000  1.1597 to 4.9641   1.2000 to 10.0000  fail
+    harm           5.4000  2.2325 to 20.6340  0.0000 to 15.0000  fail
+    quiet          0.0000  0.0000 to 1.3270   0.0000 to 1.5000   pass
+    error_ratio    1.1429  0.4152 to 3.1453   0.0000 to 3.5000   pass
+
+    HOLD: 2 of 4 metrics passed
+
+    """
+  with_tool(() => {
+    expect run_on(lines, rows, "--confidence 99")
+      == CommandResult { exit_code: 1, stdout: expected }
+  })
+}
+
 test "an amount has the same interval in seconds and in milliseconds" with scenarios {
   lines: List<Text> = [
     "amount seconds per requests",
