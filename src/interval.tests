@@ -370,3 +370,50 @@ test "a formula that can't be negative has no bound below 0, at any size" {
     expect interval_of(formula, "requests,50000,1000 errors,{total},{total}").low.sign() >= 0
   }
 }
+
+// `SUM` stands for the count. Each of these has the same traffic in all of its parts.
+table Use     | formula: Str {
+  rate        | "1000 * SUM / canary.requests"
+  total       | "SUM"
+  gap         | "SUM / canary.requests - baseline.errors / baseline.requests"
+  divisor     | "baseline.errors / (1 + SUM)"
+  weighted    | "5 * canary.other - 2 * SUM"
+  squared_gap | "(SUM - baseline.errors) * (SUM - baseline.errors)"
+}
+
+test "splitting a count into counters that are added up doesn't move its interval" (
+  use: Use,
+  seed: Int,
+) {
+  var rng = random.new(seed)
+  sizes = [0.0, 0.0, 1e-9, 0.25, 1.0, 2.0, 7.0, 300.0]
+  parts = List.filled_by(2 + rng.below(12), _ => sizes[rng.below(8)])
+  var rows = "requests,10000,9000 errors,0,{rng.below(30)} other,{rng.below(3)},0"
+  for i, part in parts { rows.add(" part_{i},{part},0") }
+
+  sum = List.filled_by(parts.size, i => "canary.part_{i}").join(" + ")
+  split = interval_of(use.formula.replace("SUM", "({sum})"), rows)
+  whole = interval_of(use.formula.replace("SUM", "canary.all"), "{rows} all,{parts.sum()},0")
+  slack = (float(whole.high) - float(whole.low)) / 1e8
+  expect (float(split.low) - float(whole.low)).abs() <= slack
+  expect (float(split.high) - float(whole.high)).abs() <= slack
+}
+
+test "the true rate is seldom below the low bound of a weighted sum of small counts" {
+  names = List.filled_by(12, i => "c{i}")
+  terms = List.filled_by(12, i => "{1 + i % 2} * canary.c{i}")
+  var rng = random.new(5), misses = 0
+  for _ in 0..300 {
+    // Each counter has 200 chances of 1%, so the weighted sum is 36 on average.
+    counts =
+      names.map(name => "{name},{List.filled_by(200, _ => rng.chance(0.01)).count(hit => hit)},0")
+    interval = interval_of(
+      "1000 * ({terms.join(" + ")}) / canary.requests",
+      "requests,1000,1 {counts.join(" ")}",
+    )
+    if 36.0 < float(interval.low) { misses += 1 }
+  }
+
+  // 7.5 are expected, with a standard deviation of 2.7.
+  expect misses <= 15
+}

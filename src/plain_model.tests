@@ -55,6 +55,13 @@ fn Windows.refuses(self, formula: Str) -> Bool {
 
 data Limits { low: F64, observed: F64, high: F64 }
 
+// Something that chance acts on. It has limits at every z.
+type Varying = events(total: F64, event_size: F64) | share(rate: F64, items: F64)
+
+fn Varying.limits(self, z: F64) -> Limits {
+  Limits { low: @moved(-z), observed: @moved(0.0), high: @moved(z) }
+}
+
 // Finds by bisection the mean from which `count` is z standard deviations away.
 fn score_limit(count: F64, z: F64, beyond: F64) -> F64 {
   var inside = count, outside = beyond
@@ -66,41 +73,49 @@ fn score_limit(count: F64, z: F64, beyond: F64) -> F64 {
   inside
 }
 
-fn limits_of_events(total: F64, event_size: F64, z: F64) -> Limits {
-  count = total / event_size
-  Limits {
-    low: score_limit(count, z, 0.0) * event_size,
-    observed: total,
-    high: score_limit(count, z, 1e9) * event_size,
-  }
-}
+fn Totals.traffic(self) -> Varying { :events(F64(@requests), 1.0) }
 
-fn Totals.traffic(self, z: F64) -> Limits { limits_of_events(F64(@requests), 1.0, z) }
-
-fn Totals.rate(self, z: F64) -> Limits {
+fn Totals.rate(self) -> Varying {
   mean = F64(@x) / F64(@requests)
   var variance = if mean <= 1.0 { mean } else { mean * mean }
   if @spread is some(spread) { variance = max(variance, F64(spread) * mean - mean * mean) }
   event_size = if @x == 0 { 1.0 } else { variance / mean }
-  limits_of_events(mean, event_size / F64(@requests), z)
+  :events(mean, event_size / F64(@requests))
 }
 
-fn Limits.moved(self, share: F64) -> F64 {
-  @observed + share.abs() * ((if share < 0.0 { @low } else { @high }) - @observed)
+// The value at a distance, which is below the observed one if the distance is negative.
+fn Varying.moved(self, distance: F64) -> F64 {
+  (is_down, z) = (distance < 0.0, distance.abs())
+  match self {
+    :events(total, size) => score_limit(total / size, z, if is_down { 0.0 } else { 1e9 }) * size
+    :share(rate, items) => wilson_limit(rate, items, z, if is_down { 0.0 } else { 1.0 })
+  }
 }
 
-// Walks around the edge of the region, which is where each formula here has its extremes.
-fn combined(a: Limits, b: Limits, combine: fn(F64, F64) -> F64) -> Limits {
-  observed = combine(a.observed, b.observed)
-  var low = observed, high = observed
-  for spoke in 0..20_000 {
-    angle = tau * F64(spoke) / 20_000.0
-    value = combine(a.moved(angle.cos()), b.moved(angle.sin()))
-    low = min(low, value)
-    high = max(high, value)
+// Looks all around a circle for the highest value, and then ever more closely around the best.
+fn highest_around(height: fn(F64) -> F64) -> F64 {
+  var best = 0.0, highest = height(0.0), step = tau / 64.0
+  for reach in [32, 4, 4, 4, 4, 4, 4, 4] {
+    middle = best
+    for spoke in -reach..=reach {
+      angle = middle + F64(spoke) * step
+      value = height(angle)
+      if value > highest { (best, highest) = (angle, value) }
+    }
+
+    step /= 4.0
   }
 
-  Limits { low, observed, high }
+  highest
+}
+
+// Each formula here has its extremes where the two squared distances add up to z².
+fn combined(a: Varying, b: Varying, z: F64, combine: fn(F64, F64) -> F64) -> Limits {
+  Limits {
+    low: -highest_around(angle => -combine(a.moved(z * angle.cos()), b.moved(z * angle.sin()))),
+    observed: combine(a.moved(0.0), b.moved(0.0)),
+    high: highest_around(angle => combine(a.moved(z * angle.cos()), b.moved(z * angle.sin()))),
+  }
 }
 
 fn outcome_of(formula: Str, export: Export, level: Level) -> gate.Outcome {
@@ -148,20 +163,20 @@ fn expect_same_as_model(canary: Totals, baseline: Totals, level: Level) {
   z = level.z
   for (window, totals) in [(Window.canary, canary), (Window.baseline, baseline)] {
     (x, requests) = ("{window.name}.x", "{window.name}.requests")
-    expect_outcome(requests, windows, level, totals.traffic(z))
-    expect_outcome("{x} / {requests}", windows, level, totals.rate(z))
-    expect_outcome(x, windows, level, combined(totals.rate(z), totals.traffic(z), (a, b) => a * b))
+    expect_outcome(requests, windows, level, totals.traffic().limits(z))
+    expect_outcome("{x} / {requests}", windows, level, totals.rate().limits(z))
+    expect_outcome(x, windows, level, combined(totals.rate(), totals.traffic(), z, (a, b) => a * b))
   }
 
-  share = combined(canary.traffic(z), baseline.traffic(z), (a, b) => a / b)
+  share = combined(canary.traffic(), baseline.traffic(), z, (a, b) => a / b)
   expect_outcome("canary.requests / baseline.requests", windows, level, share)
 
   (canary_rate, baseline_rate) = ("canary.x / canary.requests", "baseline.x / baseline.requests")
-  gap = combined(canary.rate(z), baseline.rate(z), (a, b) => a - b)
+  gap = combined(canary.rate(), baseline.rate(), z, (a, b) => a - b)
   expect_outcome("{canary_rate} - {baseline_rate}", windows, level, gap)
 
   ratio = "{canary_rate} / ({baseline_rate} + 0.01)"
-  divisor = baseline.rate(z)
+  divisor = baseline.rate().limits(z)
   if divisor.low + 0.01 <= (divisor.high - divisor.low) / 1e6 {
     expect_outcome(ratio, windows, level, none)
   } else {
@@ -169,7 +184,7 @@ fn expect_same_as_model(canary: Totals, baseline: Totals, level: Level) {
       ratio,
       windows,
       level,
-      combined(canary.rate(z), divisor, (a, b) => a / (b + 0.01)),
+      combined(canary.rate(), baseline.rate(), z, (a, b) => a / (b + 0.01)),
     )
   }
 }
@@ -196,8 +211,8 @@ test "so are those of windows that are sound" (canary: Totals, baseline: Totals,
   expect_same_as_model(canary.made_sound(), baseline.made_sound(), level)
 }
 
-fn rate_of(count: Int, level: Level) -> Limits {
-  Totals { requests: 50_000, x: u16(count), spread: none }.rate(level.z)
+fn rate_of(count: Int) -> Varying {
+  Totals { requests: 50_000, x: u16(count), spread: none }.rate()
 }
 
 // Chance could have moved any one term alone, so the sum's interval has to leave room for that.
@@ -211,9 +226,7 @@ fn expect_room_for_each_term(edit rng: random.Rng, term_count: Int, level: Level
     formula.add(" + {weight} * (canary.x{i} / canary.requests)")
     formula.add(" / (baseline.x{i} / baseline.requests)")
     rows.add("x{i},{canary},{baseline}\n")
-    terms.push(
-      combined(rate_of(canary, level), rate_of(baseline, level), (a, b) => F64(weight) * a / b)
-    )
+    terms.push(combined(rate_of(canary), rate_of(baseline), level.z, (a, b) => F64(weight) * a / b))
   }
 
   (low, high) = bounds_of(outcome_of(formula, counters.parse(rows), level))
@@ -245,14 +258,7 @@ fn wilson_limit(rate: F64, items: F64, z: F64, beyond: F64) -> F64 {
   inside
 }
 
-fn limits_of_share(total: Int, items: Int, z: F64) -> Limits {
-  rate = F64(total) / F64(items)
-  Limits {
-    low: wilson_limit(rate, F64(items), z, 0.0),
-    observed: rate,
-    high: wilson_limit(rate, F64(items), z, 1.0),
-  }
-}
+fn share_of(total: Int, items: Int) -> Varying { :share(F64(total) / F64(items), F64(items)) }
 
 // A canary whose x is declared over its calls. Those are a share of the requests, or undeclared.
 // `tail` is x's sum of squares as a multiple of the least.
@@ -275,16 +281,16 @@ fn Calls.has_too_many(self) -> Bool { @is_share and @calls > @requests }
 
 fn Calls.has_too_few_requests(self) -> Bool { @requests < 100 and max(@calls, @x) > @requests }
 
-fn Calls.per_request(self, z: F64) -> Limits {
-  if @is_share { return limits_of_share(@calls, @requests, z) }
-  Totals { requests: @requests, x: @calls, spread: none }.rate(z)
+fn Calls.per_request(self) -> Varying {
+  if @is_share { return share_of(@calls, @requests) }
+  Totals { requests: @requests, x: @calls, spread: none }.rate()
 }
 
-fn Calls.expect_figure(self, declaration: Str, level: Level, figure: Limits) {
-  expect_limits(@outcome(declaration, "canary.x / canary.calls", level), figure)
+fn Calls.expect_figure(self, declaration: Str, level: Level, figure: Varying) {
+  expect_limits(@outcome(declaration, "canary.x / canary.calls", level), figure.limits(level.z))
   expect_limits(
     @outcome(declaration, "canary.x / canary.requests", level),
-    combined(figure, @per_request(level.z), (a, b) => a * b),
+    combined(figure, @per_request(), level.z, (a, b) => a * b),
   )
 }
 
@@ -300,7 +306,7 @@ fn expect_share_as_modeled(window: Calls, level: Level) {
   } else if calls < 100 {
     expect window.outcome(share, formula, level) == window.outcome("", formula, level)
   } else {
-    window.expect_figure(share, level, limits_of_share(x, calls, level.z))
+    window.expect_figure(share, level, share_of(x, calls))
   }
 }
 
@@ -329,7 +335,7 @@ fn expect_amount_as_modeled(window: Calls, spread: F64?, level: Level) {
     }
 
     events = F64(calls) * (mean / deviation).powi(2)
-    window.expect_figure(amount, level, limits_of_events(mean, mean / events, level.z))
+    window.expect_figure(amount, level, :events(mean, mean / events))
   }
 }
 
