@@ -1,12 +1,43 @@
 // The statistical model: how far chance alone could have moved a total.
+import extra/dual
 import ./counters { Total }
 import ./expression { Operator }
 
 // In percent. The lower limit refuses 0.95, which would otherwise give a very narrow interval.
 pub type Confidence = F64 where 50.0 <= it < 100.0, "must be a percentage from 50 to below 100"
 
-// A number that was observed, and how far below and above it the truth could be.
-pub data Uncertain { observed: F64, down: F64, up: F64 }
+// A number that was observed, and how far below and above it the truth could be. `weight` is the
+// Wilson interval's, and is 1 for events, which have no ceiling.
+pub data Uncertain { observed: F64, down: F64, up: F64, weight: F64 = 1.0 }
+
+// Returns the limit that it would have at `distance` times the z that it was made for. That's the
+// low limit for a distance down to -1, and the high one for a distance up to 1.
+pub fn Uncertain.limit_at(self, distance: F64) -> F64 {
+  @observed + @move_at(distance, is_down: distance < 0.0)
+}
+
+pub fn Uncertain.slope_at(self, distance: F64) -> F64 {
+  dual.derivative(at => @move_at(at, is_down: distance < 0.0), distance)
+}
+
+// At any z, both kinds of score interval end where move² = part × (move² + (up - move) × (move +
+// down)), for a `part` that goes from 0 to 1 with z. This solves that without subtracting, so that
+// the ends are exactly `down` and `up`, and no move gets past them.
+fn Uncertain.move_at<T: Float>(self, distance: T, is_down: Bool) -> T {
+  (one, squared) = (T(1.0), distance * distance)
+  size = if is_down { -distance } else { distance }
+  root = size / (squared + (one - squared) * T(@weight)).sqrt()
+  part = root * root
+
+  lean = if @down == 0.0 { 0.0 } else { @down / @up }
+  if lean == 0.0 {
+    return if is_down { T(0.0) } else { T(@up) * part }
+  }
+
+  (both, rest) = (root * T(1.0 + lean), T(lean) * (one - part))
+  stretch = root + T(2.0) * rest / ((both * both + T(4.0) * rest).sqrt() + both)
+  if is_down { T(-@down) * (root / stretch) } else { T(@up) * (root * stretch) }
+}
 
 // Returns z such that a normal variable is within z standard deviations with this confidence.
 pub fn z_score(confidence: Confidence) -> F64 {
@@ -80,7 +111,7 @@ fn count_among(count: F64, items: F64, z: F64) -> Uncertain {
 
   // The two limits multiply to weight * count², which gives a low one that's never below zero.
   low = count * weight * (count / (count + up))
-  Uncertain { observed: count, down: count - low, up }
+  Uncertain { observed: count, down: count - low, up, weight }
 }
 
 // `spread` is the least deviation per item, as a multiple of the mean. What varies is the change

@@ -85,3 +85,46 @@ test "no low limit is below 0, at any size" (seed: Int) {
     expect not is_below_zero(amount(total, base, z, spread: other).distance, anchor: total)
   }
 }
+
+fn of_each_kind(total: F64, base: F64, z: F64) -> List<Uncertain> {
+  [
+    traffic(base, z),
+    at_same_traffic(total, base, z),
+    at_same_traffic(total, base, z, squares: total * 40.0),
+    share(min(total, base), base, z).distance,
+    amount(total + 1.0, base, z, spread: 3.0).distance,
+  ]
+}
+
+test "a limit part of the way out is the limit at that part of z" (total: u16, more_items: u16) {
+  (base, z, part) = (F64(more_items) + 0.5, each(0.7, 4.0), each(0.0, 0.001, 0.4, 0.99))
+  nearer = of_each_kind(F64(total), base, z * max(part, 1e-12))
+  for i, number in of_each_kind(F64(total), base, z) {
+    slack = number.up / 1e9
+    expect (number.limit_at(-part) - (number.observed - nearer[i].down)).abs() <= slack
+    expect (number.limit_at(part) - (number.observed + nearer[i].up)).abs() <= slack
+  }
+}
+
+test "its slope is how fast it moves" (total: u8, more_items: u8) {
+  distance = each(-0.9, -0.2, 0.1, 0.8)
+  for number in of_each_kind(F64(total), F64(more_items) + 0.5, 2.0) {
+    rise = number.limit_at(distance + 1e-6) - number.limit_at(distance - 1e-6)
+    expect (number.slope_at(distance) - rise / 2e-6).abs() <= number.up / 1e6
+  }
+}
+
+test "it gets exactly to the whole limits and never past them, at any size" (seed: Int) {
+  var rng = random.new(seed)
+  for _ in 0..20 {
+    for number in of_each_kind(draw_total(edit rng).sqrt(), draw_total(edit rng).cbrt(), 2.0) {
+      (low, high) = (number.observed - number.down, number.observed + number.up)
+      expect number.limit_at(-1.0) == low and number.limit_at(1.0) == high
+      for size in [0.0, 1e-200, rng.float(), 1.0 - rng.float() / 1e15] {
+        for distance in [-size, size] {
+          expect low <= number.limit_at(distance) <= high and number.slope_at(distance).is_finite()
+        }
+      }
+    }
+  }
+}
