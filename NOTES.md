@@ -24,17 +24,23 @@ None.
     point, unless that bound is above a billion.
 14. An amount never passes a metric on fewer than 100 items, on a total of 0, or with neither a
     `spread` nor its squares.
-15. A file without declarations gets the same report and exit code as before there were any.
+15. A file without declarations gets the same report and exit code as before there were any, except
+    where rules 19 to 22 change them.
 16. The order in which I name the exports never changes the report or the exit code.
 17. With one export, the report, the messages about it and the exit code are as they were before there
-    could be several.
+    could be several, except where rules 20 to 22 change them.
 18. A named counter never passes a release on a sum of squares that leaves out part of its total.
 19. A named total never passes a release if an export has it without requests, or an amount without its
     base.
 20. A count's low limit is never below 0.
+21. An interval is the formula's range over the values whose squared distances add up to no more than
+    z², and so is a divisor's. Where just one thing varies, its own limits give the interval.
+22. Splitting an undeclared count of events into counters that my formula adds up doesn't move its
+    interval, beyond the search's own error.
 
 In all of these, naming a counter also names its whole chain of bases, in that window. A window is all
-of the exports together, and its totals are the sums of theirs.
+of the exports together, and its totals are the sums of theirs. A count of events is no more than its
+window's requests, and has no squares that widen it.
 
 ## Other rules
 

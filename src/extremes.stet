@@ -1,23 +1,23 @@
 // Searches for the points at which an expression is lowest and highest.
 //
-// The plausible points form an ellipsoid around the observed one. A variable that moves alone can
-// go as far as its own limit, and several share that distance in a sum of squares. For a linear
-// expression, one step along the gradient reaches the extreme, which is ordinary propagation of
-// errors. That's too narrow for a ratio of small counts, so the search goes on climbing from there.
+// A *place* gives each variable's distance from what was observed, as a signed part of z. It has
+// one more number, for the distance that's left unused, so the plausible places are those on a
+// sphere of radius 1. The search climbs on that from many starts.
 import random
+import ./ascent { Position, normalized, plus }
 import ./expression { Expression }
 import ./sampling { Uncertain }
 import ./wide { Overflow, Wide }
 
 const scattered_starts = 8
 const max_lone_starts = 64
-const max_climbing_steps = 5000
-const max_step_halvings = 20
-
-// A climb ends when a step adds less than this share of all that the climb has gained.
-const negligible_gain = 1e-9
-
 const least_wide_bits = 128
+
+// Every start gets a rough climb, and the best summit gets a fine one.
+const rough_tolerance = 1e-8
+const fine_tolerance = 1e-15
+
+const nudge_length = 0.01
 
 table Goal | sign: F64 {
   lowest   | -1.0
@@ -37,7 +37,7 @@ pub fn candidates(expression: Expression, variables: [Uncertain]) -> List<List<F
 
   var found = List<List<F64>>()
   for goal in Goal.all {
-    var climber = Climber { expression, variables, observed, goal }
+    var climber = Climber { expression, variables, goal, estimate: expression.value(observed) }
     if is_blurred {
       climber.precision = trial.enough_precision(expression, observed)
     }
@@ -45,13 +45,13 @@ pub fn candidates(expression: Expression, variables: [Uncertain]) -> List<List<F
     var best = climber.highest_summit()
 
     // One bound can be far nearer than the other, and the floats have to be good enough for each.
-    if not is_blurred and trial.blurs(expression.value(best.point) - expression.value(observed)) {
+    if not is_blurred and trial.blurs(best.height) {
       climber.precision = trial.enough_precision(expression, observed)
       best = climber.highest_summit()
     }
 
     // Floats can lose a small term beside a large one, and then misjudge which summit is best.
-    found.append([climber.steepest_edge(observed), best.point])
+    found.append([point_at(variables, climber.steepest()), point_at(variables, best.place)])
   }
 
   found
@@ -61,9 +61,9 @@ pub fn candidates(expression: Expression, variables: [Uncertain]) -> List<List<F
 type FloatTrial { probe: List<F64>, change: F64, error: F64 }
 
 // Floats can lose a term beside a far larger one, or flush it to zero, and a climb would then see
-// flat ground. This tries one point, where the variables move unequally so that they don't cancel.
+// flat ground. This tries one point, where every variable has moved.
 fn try_floats(expression: Expression, variables: [Uncertain], observed: [F64]) -> FloatTrial {
-  probe = edge(variables, List.filled_by(variables.size, i => F64(i + 1).sqrt()))
+  probe = point_at(variables, all_up(variables.size + 1))
   change = expression.exact_change(observed, probe) else fail Overflow {}
   error = (expression.value(probe) - expression.value(observed) - change).abs()
   FloatTrial { probe, change, error }
@@ -94,132 +94,107 @@ fn FloatTrial.enough_precision(self, expression: Expression, observed: [F64]) ->
   }
 }
 
+fn point_at(variables: [Uncertain], place: [F64]) -> List<F64> {
+  List.filled_by(variables.size, i => variables[i].limit_at(place[i]))
+}
+
+// The variables move unequally, so that they don't cancel.
+fn all_up(size: Size) -> List<F64> { normalized(List.filled_by(size, i => F64(i + 1).sqrt())) }
+
+// A count of zero has no slope until it has moved a little, so a climb would never move it.
+fn nudged(place: [F64]) -> List<F64> { normalized(plus(place, nudge_length, all_up(place.size))) }
+
 // The gradient is zero for a square of equal counts, or a product of counts that are zero, and it
 // can lead to the lesser of two summits. So climbs start in these directions too.
-fn fixed_directions(size: Size) -> List<List<F64>> {
-  var directions: List<List<F64>> = [List.filled(size, 1.0)]
+fn fixed_starts(size: Size) -> List<List<F64>> {
+  var starts: List<List<F64>> = [all_up(size)]
   var rng = random.new(0)  // The same input has to give the same interval.
   for _ in 0..scattered_starts {
-    direction = List.filled_by(size, _ => rng.normal())
-    directions.append([direction, direction.map(part => -part)])
+    place = normalized(List.filled_by(size, _ => rng.normal()))
+    starts.append([place, place.map(part => -part)])
   }
 
-  directions
-}
-
-fn reach(variable: Uncertain, direction: F64) -> F64 {
-  if direction > 0.0 { variable.up } else { variable.down }
-}
-
-// Returns the furthest plausible point in a direction, which is in units of each variable's reach.
-fn edge(variables: [Uncertain], direction: [F64]) -> List<F64> {
-  var length = 0.0
-  for part in direction { length = length.hypot(part) }
-  if not length.is_finite() { fail Overflow {} }
-  if length == 0.0 { return variables.map(variable => variable.observed) }
-
-  List.filled_by(variables.size, i => {
-    variables[i].observed + direction[i] / length * reach(variables[i], direction[i])
-  })
+  starts
 }
 
 type Climber {
   expression: read Expression,
   variables: [Uncertain],
-  observed: [F64],
   goal: Goal,
+  estimate: F64,
   precision: Precision? = none,  // This is none where ordinary floats will do.
 }
 
-fn Climber.value(self, point: [F64]) -> F64 {
-  precision = @precision else return @expression.value(point)
-  precision.change(@expression, point)
+// How far the expression is from its estimate, toward the goal.
+fn Climber.height(self, point: [F64]) -> F64 {
+  change = if @precision is some(precision) {
+    precision.change(@expression, point)
+  } else {
+    @expression.value(point) - @estimate
+  }
+
+  if not change.is_finite() { fail Overflow {} }
+  @goal.sign * change
 }
 
 fn Climber.gradient(self, point: [F64]) -> List<F64> {
-  precision = @precision else return @expression.gradient(point)
-  @expression.wide_gradient(point, precision.bits)
+  gradient = if @precision is some(precision) {
+    @expression.wide_gradient(point, precision.bits)
+  } else {
+    @expression.gradient(point)
+  }
+
+  gradient.map(slope => @goal.sign * slope)
 }
 
-// `height` is the climber's value, negated if the goal is the lowest.
-type Position { point: List<F64>, height: F64 }
+// This is where ordinary propagation of errors would go. It's the summit if just one thing varies.
+fn Climber.steepest(self) -> List<F64> {
+  gradient = @gradient(@variables.map(variable => variable.observed))
+  gains = List.filled_by(gradient.size, i => {
+    gradient[i] * if gradient[i] > 0.0 { @variables[i].up } else { @variables[i].down }
+  })
 
-fn Climber.position(self, take point: List<F64>) -> Position {
-  height = @goal.sign * @value(point)
-  if not height.is_finite() { fail Overflow {} }
-  Position { point, height }
-}
-
-// One variable goes to a limit, and the others stay as they were observed.
-type LoneMove { index: Size, limit: F64 }
-
-fn Climber.point_after(self, move: LoneMove) -> List<F64> {
-  var point = copy @observed
-  point[move.index] = move.limit
-  point
+  normalized(gains + [0.0])
 }
 
 // A small count in a divisor makes a sharp peak near its low limit, which a climb from anywhere
-// else can pass by. So climbs also start from the lone moves that get furthest toward the goal.
+// else can pass by. So climbs also start where one variable alone gets furthest toward the goal.
 fn Climber.lone_starts(self) -> List<List<F64>> {
-  var tried = List<(LoneMove, F64)>()
+  var tried = List<(Size, F64, F64)>(), point = @variables.map(variable => variable.observed)
   for index, variable in @variables {
-    for limit in [variable.observed - variable.down, variable.observed + variable.up] {
-      move = LoneMove { index, limit }
-      tried.push((move, @position(@point_after(move)).height))
+    for distance in [-1.0, 1.0] {
+      point[index] = variable.limit_at(distance)
+      if point[index] != variable.observed { tried.push((index, distance, @height(point))) }
     }
+
+    point[index] = variable.observed
   }
 
-  tried.sort_by(((_, height)) => -height)
-  tried.first_items(max_lone_starts).map(((move, _)) => @point_after(move))
-}
-
-// Returns the best plausible point for the expression's tangent at `point`.
-fn Climber.steepest_edge(self, point: [F64]) -> List<F64> {
-  gradient = @gradient(point)
-  direction = List.filled_by(gradient.size, i => {
-    slope = @goal.sign * gradient[i]
-    slope * reach(@variables[i], slope)
+  tried.sort_by(((_, _, height)) => -height)
+  tried.first_items(max_lone_starts).map(((index, distance, _)) => {
+    List.filled_by(@variables.size + 1, i => if i == index { distance } else { 0.0 })
   })
-
-  edge(@variables, direction)
 }
 
 fn Climber.highest_summit(self) -> Position {
-  scattered = fixed_directions(@variables.size).map(direction => edge(@variables, direction))
-  var best = @climb(@steepest_edge(@observed))
-  for start in scattered + @lone_starts() {
-    summit = @climb(start)
+  var best = @climb(@steepest(), rough_tolerance)
+  for start in fixed_starts(@variables.size + 1) + @lone_starts().map(place => nudged(place)) {
+    summit = @climb(start, rough_tolerance)
     if summit.height > best.height { best = summit }
   }
 
-  best
+  (summit, other) = (@climb(best.place, fine_tolerance), @climb(nudged(best.place), fine_tolerance))
+  if other.height > summit.height { other } else { summit }
 }
 
-// This is the Frank-Wolfe method. The region is convex, so every step stays inside it.
-fn Climber.climb(self, start: [F64]) -> Position {
-  var here = @position(copy start), gained = 0.0
-  for _ in 0..max_climbing_steps {
-    next = @best_toward(here, @steepest_edge(here.point))
-    gain = next.height - here.height
-    gained += gain
-    here = next
-    if gain <= gained * negligible_gain { break }
-  }
-
-  here
-}
-
-// Tries going all the way to `target`, half of the way, a quarter and so on.
-fn Climber.best_toward(self, from: Position, target: [F64]) -> Position {
-  var best = from, share = 1.0
-  for _ in 0..=max_step_halvings {
-    tried = @position(
-      List.filled_by(target.size, i => from.point[i] + share * (target[i] - from.point[i]))
-    )
-    if tried.height > best.height { best = tried }
-    share /= 2.0
-  }
-
-  best
+fn Climber.climb(self, start: [F64], tolerance: F64) -> Position {
+  ascent.climb(
+    start,
+    tolerance,
+    place => @height(point_at(@variables, place)),
+    place => {
+      gradient = @gradient(point_at(@variables, place))
+      List.filled_by(gradient.size, i => gradient[i] * @variables[i].slope_at(place[i])) + [0.0]
+    },
+  )
 }

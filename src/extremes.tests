@@ -12,15 +12,20 @@ fn shown_range(words: Str, x: Uncertain, y: Uncertain) -> Text {
   "{low.to_fixed(4)} {high.to_fixed(4)}"
 }
 
-test "the errors of a linear expression add in a sum of squares" {
-  x = Uncertain { observed: 100.0, down: 3.0, up: 5.0 }
-  y = Uncertain { observed: 20.0, down: 6.0, up: 2.0 }
-  expect shown_range("x 2 y * -", x, y) == "55.0000 73.0000"
+test "errors that are the same up and down add in a sum of squares" {
+  x = Uncertain { observed: 100.0, down: 3.0, up: 3.0 }
+  y = Uncertain { observed: 20.0, down: 2.0, up: 2.0 }
+  expect shown_range("x 2 y * -", x, y) == "55.0000 65.0000"
+}
+
+test "two counts add up to the limits of their sum" {
+  first = each(u8(0), 3, 50)
+  expect shown_range("x y +", count(first), count(99 - first)) == "81.0000 121.0000"
 }
 
 test "a gradient of zero doesn't give an interval of no width" {
   zero = Uncertain { observed: 0.0, down: 0.0, up: 4.0 }
-  expect shown_range("x y *", zero, zero) == "0.0000 8.0000"
+  expect shown_range("x y *", zero, zero) == "0.0000 4.0000"
 
   fifty = Uncertain { observed: 50.0, down: 3.0, up: 3.0 }
   expect shown_range("x y - x y - *", fifty, fifty) == "0.0000 18.0000"
@@ -36,7 +41,7 @@ test "so is a gradient that's too large, even where the value isn't" {
   expect candidates(postfix("1 x /"), [tiny]) fails Overflow {}
 }
 
-// Visits the whole ellipse on a fine polar grid.
+// Visits the whole region on a fine polar grid.
 fn range_on_grid(words: Str, x: Uncertain, y: Uncertain) -> (F64, F64) {
   expression = postfix(words)
   var low = F64.infinity(), high = -F64.infinity()
@@ -52,8 +57,9 @@ fn range_on_grid(words: Str, x: Uncertain, y: Uncertain) -> (F64, F64) {
   (low, high)
 }
 
+// Returns the count's limit at this share of a z of 2.
 fn moved(variable: Uncertain, share: F64) -> F64 {
-  variable.observed + share * if share < 0.0 { variable.down } else { variable.up }
+  ((variable.observed + share * share).sqrt() + share).powi(2)
 }
 
 table Shape   | words: Str {

@@ -33,8 +33,8 @@ test "no errors in ten requests doesn't show a low rate" {
   expect bounds(per_thousand, "requests,10,1 errors,0,0") == "0.0000 384.1459"
 }
 
-test "a difference of rates has the textbook interval, by Newcombe's method" {
-  expect bounds(rate_gap, "requests,1000,1000 errors,10,3") == "-0.0004 0.0157"
+test "a difference of rates has the textbook score interval, by Miettinen and Nurminen's method" {
+  expect bounds(rate_gap, "requests,1000,1000 errors,10,3") == "-0.0004 0.0159"
 }
 
 test "a counter that appears twice is one quantity" {
@@ -72,7 +72,7 @@ test "nor is a curved term, or one that's too near to zero for a float on the wa
 test "nor is one that decides the low bound, beside a term that only moves the high one" {
   large = "1{"0".repeat(21)}"
   formula = "{large} - canary.zero * baseline.zero - {large} + 10000000 * canary.errors"
-  expect bounds(formula, "requests,1000,1000 errors,0,0 zero,0,0") == "-7.3935 38492692.8806"
+  expect bounds(formula, "requests,1000,1000 errors,0,0 zero,0,0") == "-3.6928 38451480.2217"
 }
 
 fn expect_same_bound(found: Fraction, expected: Fraction, estimate: Fraction) {
@@ -106,22 +106,22 @@ test "a divisor that floats see as flat can still reach zero" {
 
 const zero_counts = "requests,1000000000000,1 a,0,0 b,0,0 c,0,0 d,0,0 e,0,0 f,0,0 g,0,0 h,0,0"
 
-// Each count alone reaches z² = 3.841459, and n that move together each reach that over √n.
+// Each count alone reaches z² = 3.841459, and n that move together each reach that over n.
 test "a product of many counts that are zero still has room above it" {
   product = "a b c d e f g h".words().map(name => "canary.{name}").join(" * ")
-  expect bounds(product, zero_counts) == "0.0000 11.5774"
+  expect bounds("10000 * {product}", zero_counts) == "0.0000 28.2651"
 }
 
 // This is flat wherever one count moves alone, and wherever they all move alike.
 test "so does a product of differences, which only a scattered start can climb" {
   formula = "(canary.a - canary.b) * (canary.c - canary.d) * (canary.e - canary.f)"
-  expect bounds(formula, zero_counts) == "-10.9096 10.9096"
+  expect bounds(formula, zero_counts) == "-2.0996 2.0996"
 }
 
 // This is only below zero where canary.a is near its limit and both other counts have moved too.
 test "a dip that few of the scattered starts lead to is found" {
   expect bounds("(3 - canary.a) * baseline.a * baseline.b", "requests,1000,1000 a,0,0 b,0,0")
-    == "-0.6522 22.2254"
+    == "-0.0223 11.0889"
 }
 
 test "the highest and lowest of several peaks are found, wherever they are" {
@@ -134,30 +134,38 @@ test "the highest and lowest of several peaks are found, wherever they are" {
     formula.add(" + {weight} * canary.{x} * canary.{y}")
   }
 
-  expect bounds(formula, zero_counts) == "-14.7569 14.7569"
+  expect bounds(formula, zero_counts) == "-7.3785 7.3785"
 }
 
-// The gradient leads to a broad peak of 569.8259, where mostly the latencies have moved. A higher,
-// sharp one lies where the baseline's one error is near its low limit.
 const score = "500 * {latency_ratio} + {rate_ratio}"
 const score_rows = "requests,500,1000 ms,50000,100000 errors,5,1"
 
-test "a sharp peak beside a broad one is found" {
-  expect bounds(score, score_rows) == "455.2243 571.9515"
+test "a small divisor shares the room with large totals" {
+  expect bounds(score, score_rows) == "456.5131 584.5657"
+  expect interval_of("1 / (584.5 - ({score}))", score_rows) fails NoInterval.divisor_may_be_zero
 }
 
-test "so is one among more counters than the search has starts for" {
-  names = List.filled_by(100, i => "c{i}")
+// The gradient leads to a broad peak of 616.9631, where mostly the canary's 5,000 events have
+// moved. A higher, sharp one lies where the baseline's one error is near its low limit.
+fn two_peaks(counter_count: Int) -> (Text, Text) {
+  names = List.filled_by(counter_count, i => "c{i}")
   terms = names.map(name => "canary.{name} / canary.requests * 120000")
-  formula = "{terms.join(" + ")} + 4 / (baseline.errors / baseline.requests * 1000000)"
-  rows = "requests,1000000,1000000 errors,0,1 {names.map(name => "{name},50,0").join(" ")}"
+  errors = "(baseline.errors / baseline.requests * 1000000)"
+  rows = names.map(name => "{name},{5000 / counter_count},0")
+  (
+    "{terms.join(" + ")} + 0.09 / {errors} / {errors} / {errors}",
+    "requests,1000000,1000000 errors,0,1 {rows.join(" ")}",
+  )
+}
 
-  // The broad peak, where the hundred terms move together, is 623.5296.
-  expect bounds(formula, rows).ends_with(" 624.5365")
+test "a sharp peak beside a broad one is found, even among more counters than there are starts" {
+  (formula, rows) = two_peaks(each(1, 100))
+  expect bounds(formula, rows).ends_with(" 618.4860")
 }
 
 test "a divisor that reaches zero only on a sharp peak gives no interval" {
-  expect interval_of("1 / (571 - ({score}))", score_rows) fails NoInterval.divisor_may_be_zero
+  (formula, rows) = two_peaks(1)
+  expect interval_of("1 / (618 - ({formula}))", rows) fails NoInterval.divisor_may_be_zero
 }
 
 test "a divisor that could be zero gives no interval" {

@@ -256,9 +256,9 @@ test "any other - subtracts, and a dip below the band holds the release" with sc
   ]
   expected = """
     metric    estimate  95% interval         tolerance           result
-    product     0.0000  -0.6522 to 22.2254   0.0000 to 25.0000   fail
-    spaced     76.0000  27.8889 to 127.4219  0.0000 to 200.0000  pass
-    unspaced    0.0100  -0.0653 to 0.0817    -0.1000 to 0.1000   pass
+    product     0.0000  -0.0223 to 11.0889   0.0000 to 25.0000   fail
+    spaced     76.0000  27.4428 to 127.0280  0.0000 to 200.0000  pass
+    unspaced    0.0100  -0.0652 to 0.0817    -0.1000 to 0.1000   pass
 
     HOLD: 2 of 3 metrics passed
 
@@ -394,9 +394,9 @@ test "a share of another counter varies with it, unless that's below 100" with s
   expected = """
     metric            estimate  95% interval        tolerance          result
     hit_rate            0.9520  0.9476 to 0.9561    0.9400 to 1.0000   pass
-    hits_per_request    4.7600  4.5548 to 4.9743    4.0000 to 5.0000   pass
-    other_errors        5.0000  2.7082 to 9.1104    0.0000 to 10.0000  pass
-    baseline_other      4.5000  -8.9702 to 17.8599  0.0000 to 10.0000  fail
+    hits_per_request    4.7600  4.5548 to 4.9744    4.0000 to 5.0000   pass
+    other_errors        5.0000  2.6788 to 9.0208    0.0000 to 10.0000  pass
+    baseline_other      4.5000  -8.9787 to 17.9168  0.0000 to 10.0000  fail
 
     HOLD: 3 of 4 metrics passed
 
@@ -511,7 +511,7 @@ test "an amount varies with its base, by the larger of its spread and its square
   expected = """
     metric          estimate  95% interval         tolerance           result
     per_call        102.0000  76.0983 to 136.7178  0.0000 to 140.0000  pass
-    per_request       2.0400  1.4498 to 2.9323     0.0000 to 2.2000    fail
+    per_request       2.0400  1.4337 to 2.9027     0.0000 to 2.2000    fail
     chunk            10.0000  9.9511 to 10.0492    0.0000 to 11.0000   pass
     baseline_chunk   10.0000  9.7102 to 10.2984    0.0000 to 11.0000   pass
 

@@ -14,14 +14,14 @@ awk 'BEGIN {
 "$PROGRAM" many counters > out
 grep -qx 'PASS: 2,000 of 2,000 metrics passed' out
 
-# Each count of 10 reaches 4.568014 down and 8.409473 up. For 400 of them, that's 20 times as far.
+# 400 counts of 10 have the limits of one count of 4,000.
 awk 'BEGIN {
   printf "wide = (0"
   for (i = 0; i < 400; i++) printf " + canary.errors_%d", i
   print ") * 1000000 / canary.requests within 0 to 5000"
 }' > wide
 "$PROGRAM" wide counters > out
-grep -qF '3908.6397 to 4168.1895' out
+grep -qF '3877.9468 to 4125.8947' out
 
 # Every one of these sums of squares is broken, and each is named.
 awk 'BEGIN { for (i = 0; i < 100000; i++) print "errors_" i "_squares,0," }' >> counters

@@ -35,7 +35,7 @@ echo "kept = 1000000000000 / (1000000000000 + $(sum_of 100 "$lost")) within 0.9 
 expect_pass_within 8 '100 shards in bytes'
 cat > expected <<END
 metric  estimate  95% interval      tolerance         result
-kept      1.0000  0.9630 to 1.0000  0.9000 to 1.0000  pass
+kept      1.0000  0.9961 to 1.0000  0.9000 to 1.0000  pass
 
 PASS: 1 of 1 metric passed
 END
