@@ -270,6 +270,28 @@ test "any other - subtracts, and a dip below the band holds the release" with sc
   })
 }
 
+test "so does that dip in any other order, and one that two counts make together" with scenarios {
+  lines: List<Text> = [
+    "middle = baseline.a * (3 - canary.a) * baseline.b within 0 to 25",
+    "last = baseline.a * baseline.b * (3 - canary.a) within 0 to 25",
+  ]
+  expected = """
+    metric  estimate  95% interval        tolerance          result
+    middle    0.0000  -0.0223 to 11.0889  0.0000 to 25.0000  fail
+    last      0.0000  -0.0223 to 11.0889  0.0000 to 25.0000  fail
+
+    HOLD: 0 of 2 metrics passed
+
+    """
+  with_tool(() => {
+    rows = "requests,1000,1000 a,0,0 b,0,0"
+    expect run_on(lines, rows) == CommandResult { exit_code: 1, stdout: expected }
+
+    product = "baseline.a * (3 - canary.a * canary.b) * baseline.b"
+    expect run_on(["m = {product} within 0 to 25"], rows).exit_code == 1
+  })
+}
+
 // Runs the tool on these lines of metrics. `rows` are the export's, with a space between them.
 fn run_on(lines: [Text], rows: Str, options: Str = "") -> CommandResult {
   write_file("metrics", "{lines.join("\n")}\n")
