@@ -80,6 +80,12 @@ fn expect_same_bound(found: Fraction, expected: Fraction, estimate: Fraction) {
   expect (float(found) - float(expected)).abs() <= distance / 1e5 + 1e-7
 }
 
+fn expect_same_range(found: Interval, expected: Interval) {
+  slack = (float(expected.high) - float(expected.low)) / 1e8
+  expect (float(found.low) - float(expected.low)).abs() <= slack
+  expect (float(found.high) - float(expected.high)).abs() <= slack
+}
+
 test "constants that cancel move neither bound, whatever else is in the formula" {
   rows = "requests,1000,1000 errors,3,2 zero,0,0 other,0,0"
   term = each("canary.errors / baseline.errors", "-canary.zero * baseline.zero")
@@ -122,6 +128,47 @@ test "so does a product of differences, which only a scattered start can climb" 
 test "a dip that few of the scattered starts lead to is found" {
   expect bounds("(3 - canary.a) * baseline.a * baseline.b", "requests,1000,1000 a,0,0 b,0,0")
     == "-0.0223 11.0889"
+}
+
+const product_rows = "requests,1000,1000 a,0,0 b,0,0 c,0,0 d,1,2 e,50,50"
+
+fn draw_factor(edit rng: random.Rng) -> Text {
+  names =
+    List.filled_by(2, _ => "{["canary", "baseline"][rng.below(2)]}.{Char(u8(97 + rng.below(5)))}")
+  match rng.below(5) {
+    0 => "({1 + rng.below(3)} - {names[0]} * {names[1]})"
+    1 => "({1 + rng.below(3)} - {names[0]})"
+    2 => "({names[0]} - {names[1]})"
+    else => names[0]
+  }
+}
+
+test "the order of a product moves neither bound" {
+  set_time_limit(120s)
+  var rng = random.new(6)
+  for _ in 0..150 {
+    var factors = List.filled_by(3 + rng.below(3), _ => draw_factor(edit rng))
+    first = interval_of(factors.join(" * "), product_rows)
+    rng.shuffle(edit factors)
+    expect_same_range(interval_of(factors.join(" * "), product_rows), first)
+  }
+}
+
+// Counts of zero can all be a little above it, at almost no distance.
+test "a factor that can be negative gives a dip, however many counts of zero it's multiplied by" {
+  bracket = each(
+    "(3.8 - canary.a)",
+    "(3.5 - canary.a * canary.b)",
+    "(2 - canary.a * canary.b * canary.c)",
+    "(canary.e - baseline.e + 19)",
+    "(canary.d + baseline.d + canary.e - 41)",
+  )
+
+  var factors: List<Text> = ["baseline.a", "baseline.b", "baseline.c"]
+  factors.truncate(each(1..=3))
+  factors.insert(each(0..=factors.size), bracket)
+  expect interval_of(bracket, product_rows).low.sign() < 0
+  expect interval_of(factors.join(" * "), product_rows).low.sign() < 0
 }
 
 test "the highest and lowest of several peaks are found, wherever they are" {
@@ -402,9 +449,7 @@ test "splitting a count into counters that are added up doesn't move its interva
   sum = List.filled_by(parts.size, i => "canary.part_{i}").join(" + ")
   split = interval_of(use.formula.replace("SUM", "({sum})"), rows)
   whole = interval_of(use.formula.replace("SUM", "canary.all"), "{rows} all,{parts.sum()},0")
-  slack = (float(whole.high) - float(whole.low)) / 1e8
-  expect (float(split.low) - float(whole.low)).abs() <= slack
-  expect (float(split.high) - float(whole.high)).abs() <= slack
+  expect_same_range(split, whole)
 }
 
 test "the true rate is seldom below the low bound of a weighted sum of small counts" {
