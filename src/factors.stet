@@ -9,6 +9,10 @@ const min_base_for_shares = 100.0
 // divided by its base's.
 pub type Factor = count(Counter) | figure(Counter)
 
+pub fn Factor.counter(self) -> Counter {
+  match self { :count(counter) | :figure(counter) => counter }
+}
+
 // Each counter that the formula names has to be in the export.
 pub fn expand(
   formula: [Step<Counter>],

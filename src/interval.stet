@@ -242,7 +242,7 @@ fn Model.of(formula: [Step<Factor>], declared: Declarations, export: Export, z: 
     }
   }
 
-  var model = Model {}
+  var model = Model.with_variables_of(formula, declared, export, z)
   for done, step in formula {
     invariant model.expression.steps.size == rewritten_size(formula[..done])
     invariant every i in 0..done {
@@ -257,6 +257,33 @@ fn Model.of(formula: [Step<Factor>], declared: Declarations, export: Export, z: 
     }
   }
 
+  model
+}
+
+// The variables are in order of name, and there are no steps yet. The search's starts go by that
+// order, so they're the same however the formula is arranged.
+fn Model.with_variables_of(
+  formula: [Step<Factor>],
+  declared: Declarations,
+  export: Export,
+  z: F64,
+) -> Model {
+  claim if succeeds {
+    result.describes(declared, export, z) and result.expression.steps.is_empty()
+  }
+
+  named = formula.filter_map(step => if step is :variable(factor) { factor } else { none })
+  var model = Model {}
+  for factor in named.sorted_by(factor => factor.counter().full_name()) {
+    invariant model.describes(declared, export, z)
+
+    match factor {
+      :count(counter) => model.add_counter(counter, export, z)
+      :figure(counter) => model.add_figure(counter, declared, export, z)
+    }
+  }
+
+  model.expression.steps.clear()
   model
 }
 
