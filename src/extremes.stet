@@ -18,6 +18,7 @@ const rough_tolerance = 1e-8
 const fine_tolerance = 1e-15
 
 const nudge_length = 0.01
+const lift = 0.001
 
 table Goal | sign: F64 {
   lowest   | -1.0
@@ -106,42 +107,61 @@ fn nudged(place: [F64]) -> List<F64> { normalized(plus(place, nudge_length, all_
 
 // The gradient is zero for a square of equal counts, or a product of counts that are zero, and it
 // can lead to the lesser of two summits. So climbs start in these directions too.
-fn fixed_starts(size: Size) -> List<List<F64>> {
-  var starts: List<List<F64>> = [all_up(size)]
+fn fixed_starts(variables: [Uncertain]) -> List<List<F64>> {
+  var starts: List<List<F64>> = [all_up(variables.size + 1)]
   var rng = random.new(0)  // The same input has to give the same interval.
   for _ in 0..scattered_starts {
-    place = normalized(List.filled_by(size, _ => rng.normal()))
+    place = normalized(List.filled_by(variables.size + 1, _ => rng.normal()))
     starts.append([place, place.map(part => -part)])
+  }
+
+  // Otherwise half of the counts of zero would start at zero, and any one of them flattens a
+  // product.
+  for edit start in starts {
+    for i, variable in variables {
+      if is_near_zero(variable) { start[i] = start[i].abs() }
+    }
   }
 
   starts
 }
+
+fn is_near_zero(variable: Uncertain) -> Bool { variable.down < variable.up * lift }
 
 type Climber {
   expression: read Expression,
   variables: [Uncertain],
   goal: Goal,
   estimate: F64,
-  precision: Precision? = none,  // This is none where ordinary floats will do.
+  precision: Precision? = none,      // This is none where ordinary floats will do.
+  lifted_toward: List<F64>? = none,  // Every point moves a little of the way to this one.
+}
+
+// A point that's between two plausible ones is plausible too.
+fn Climber.lifted(self, take point: List<F64>) -> List<F64> {
+  toward = @lifted_toward else return point
+  plus(point, lift, plus(toward, -1.0, point))
 }
 
 // How far the expression is from its estimate, toward the goal.
-fn Climber.height(self, point: [F64]) -> F64 {
+fn Climber.height(self, take point: List<F64>) -> F64 {
+  at = @lifted(point)
   change = if @precision is some(precision) {
-    precision.change(@expression, point)
+    precision.change(@expression, at)
   } else {
-    @expression.value(point) - @estimate
+    @expression.value(at) - @estimate
   }
 
   if not change.is_finite() { fail Overflow {} }
   @goal.sign * change
 }
 
-fn Climber.gradient(self, point: [F64]) -> List<F64> {
+fn Climber.gradient(self, take point: List<F64>) -> List<F64> {
+  at = @lifted(point)
   gradient = if @precision is some(precision) {
-    @expression.wide_gradient(point, precision.bits)
+    @expression.wide_gradient(at, precision.bits)
   } else {
-    @expression.gradient(point)
+    @expression.gradient(at)
   }
 
   gradient.map(slope => @goal.sign * slope)
@@ -164,7 +184,7 @@ fn Climber.lone_starts(self) -> List<List<F64>> {
   for index, variable in @variables {
     for distance in [-1.0, 1.0] {
       point[index] = variable.limit_at(distance)
-      if point[index] != variable.observed { tried.push((index, distance, @height(point))) }
+      if point[index] != variable.observed { tried.push((index, distance, @height(copy point))) }
     }
 
     point[index] = variable.observed
@@ -176,9 +196,18 @@ fn Climber.lone_starts(self) -> List<List<F64>> {
   })
 }
 
+// A product is flat where one of its counts is zero, so nothing there shows that another factor
+// could change sign. These starts come from ground on which no count quite gets to zero.
+fn Climber.lifted_starts(self, fixed: [List<F64>]) -> List<List<F64>> {
+  lifted = Climber { ..self, lifted_toward: point_at(@variables, all_up(@variables.size + 1)) }
+  lifted.lone_starts() + fixed.map(start => lifted.climb(start, rough_tolerance).place)
+}
+
 fn Climber.highest_summit(self) -> Position {
+  fixed = fixed_starts(@variables)
+  chosen = if @variables.any(is_near_zero) { @lifted_starts(fixed) } else { @lone_starts() }
   var best = @climb(@steepest(), rough_tolerance)
-  for start in fixed_starts(@variables.size + 1) + @lone_starts().map(place => nudged(place)) {
+  for start in fixed + chosen.map(place => nudged(place)) {
     summit = @climb(start, rough_tolerance)
     if summit.height > best.height { best = summit }
   }

@@ -10,7 +10,9 @@ const min_base_for_shares = 100.0
 pub type Factor = count(Counter) | figure(Counter)
 
 pub fn Factor.counter(self) -> Counter {
-  match self { :count(counter) | :figure(counter) => counter }
+  match self {
+    :count(counter) | :figure(counter) => counter
+  }
 }
 
 // Each counter that the formula names has to be in the export.

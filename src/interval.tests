@@ -171,6 +171,12 @@ test "a factor that can be negative gives a dip, however many counts of zero it'
   expect interval_of(factors.join(" * "), product_rows).low.sign() < 0
 }
 
+test "so does one among more counts of zero than the search has starts for" {
+  terms = List.filled_by(40, i => "baseline.a{i} * (3 - canary.a{i}) * baseline.b{i}")
+  rows = List.filled_by(40, i => "a{i},0,0 b{i},0,0")
+  expect bounds(terms.join(" + "), "requests,1000,1000 {rows.join(" ")}") == "-0.0223 11.0889"
+}
+
 test "the highest and lowest of several peaks are found, wherever they are" {
   (highest, lowest) = (each(0..4), each(0..4))
   if highest == lowest { return }
