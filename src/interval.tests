@@ -458,6 +458,22 @@ test "splitting a count into counters that are added up doesn't move its interva
   expect_same_range(split, whole)
 }
 
+test "nor does splitting the count that a sharp peak or a dip depends on" {
+  (formula, total) = each(
+    ("0.12 * canary.many * 1000000 / canary.requests + 1.76 / SUM / SUM / SUM / SUM", 2),
+    ("baseline.a * (3 - SUM) * (baseline.a - SUM) * (baseline.c - canary.b)", 0),
+    ("(SUM - 85) * baseline.a * baseline.b", 100),
+  )
+
+  (rows, count) = ("requests,1000000,1000 many,5000,0 a,0,0 b,0,0 c,0,1", each(2, 100))
+  parts = List.filled_by(count, i => "part_{i},{(total + i) / count},0")
+  sum = List.filled_by(count, i => "canary.part_{i}").join(" + ")
+  expect_same_range(
+    interval_of(formula.replace("SUM", "({sum})"), "{rows} {parts.join(" ")}"),
+    interval_of(formula.replace("SUM", "canary.all"), "{rows} all,{total},0"),
+  )
+}
+
 test "the true rate is seldom below the low bound of a weighted sum of small counts" {
   names = List.filled_by(12, i => "c{i}")
   terms = List.filled_by(12, i => "{1 + i % 2} * canary.c{i}")
