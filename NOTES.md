@@ -90,5 +90,5 @@ window's requests, and has no squares that widen it.
 - A divisor "could be zero" if its interval gets within a millionth of its own width of zero.
 - The estimate is rounded to the nearest basis point, and plays no part in the verdict.
 - If `--confidence` is given twice, the last one applies.
-- The same input always gives the same interval. The order of a formula's terms and factors doesn't
-  change where the search starts, but the names of its counters can.
+- The same input always gives the same interval. The search's starts go by the names of a formula's
+  counters, and not by the order of its terms and factors.

@@ -105,28 +105,21 @@ fn all_up(size: Size) -> List<F64> { normalized(List.filled_by(size, i => F64(i 
 // A count of zero has no slope until it has moved a little, so a climb would never move it.
 fn nudged(place: [F64]) -> List<F64> { normalized(plus(place, nudge_length, all_up(place.size))) }
 
-// The gradient is zero for a square of equal counts, or a product of counts that are zero, and it
-// can lead to the lesser of two summits. So climbs start in these directions too.
-fn fixed_starts(variables: [Uncertain]) -> List<List<F64>> {
-  var starts: List<List<F64>> = [all_up(variables.size + 1)]
-  var rng = random.new(0)  // The same input has to give the same interval.
-  for _ in 0..scattered_starts {
-    place = normalized(List.filled_by(variables.size + 1, _ => rng.normal()))
-    starts.append([place, place.map(part => -part)])
-  }
+// Variables that the expression only adds together. A start moves them as it would one count, so
+// that splitting a count doesn't hide a peak. `parts` shares a distance out among `members`.
+type Group { members: List<Size>, parts: List<F64>, is_near_zero: Bool }
 
-  // Otherwise half of the counts of zero would start at zero, and any one of them flattens a
-  // product.
-  for edit start in starts {
-    for i, variable in variables {
-      if is_near_zero(variable) { start[i] = start[i].abs() }
-    }
-  }
-
-  starts
+fn Group.of(take members: List<Size>, variables: [Uncertain]) -> Group {
+  // Counts get furthest for their distance when they all change in the same proportion.
+  sizes = members.map(index => variables[index].observed.sqrt())
+  parts = normalized(if sizes.all(size => size == 0.0) { sizes.map(_ => 1.0) } else { sizes })
+  is_near_zero = members.all(index => variables[index].down < variables[index].up * lift)
+  Group { members, parts, is_near_zero }
 }
 
-fn is_near_zero(variable: Uncertain) -> Bool { variable.down < variable.up * lift }
+fn Group.move(self, edit place: [F64], distance: F64) {
+  for i, index in @members { place[index] = distance * @parts[i] }
+}
 
 type Climber {
   expression: read Expression,
@@ -177,35 +170,88 @@ fn Climber.steepest(self) -> List<F64> {
   normalized(gains + [0.0])
 }
 
-// A small count in a divisor makes a sharp peak near its low limit, which a climb from anywhere
-// else can pass by. So climbs also start where one variable alone gets furthest toward the goal.
-fn Climber.lone_starts(self) -> List<List<F64>> {
-  var tried = List<(Size, F64, F64)>(), point = @variables.map(variable => variable.observed)
-  for index, variable in @variables {
-    for distance in [-1.0, 1.0] {
-      point[index] = variable.limit_at(distance)
-      if point[index] != variable.observed { tried.push((index, distance, @height(copy point))) }
+// Those that are only added together have the same slope everywhere, and others seldom do anywhere.
+fn Climber.groups(self) -> List<Group> {
+  var by_slope = Map<u64, List<Size>>(), flat = List<List<Size>>()
+  for index, slope in @gradient(point_at(@variables, all_up(@variables.size + 1))) {
+    // Traffic that cancels has a slope of 0 or nearly so, as the formula's rounding happens to
+    // fall.
+    if slope == 0.0 {
+      flat.push([index])
+    } else {
+      by_slope.get_or_insert(slope.bits(), []).push(index)
+    }
+  }
+
+  (by_slope.values() + flat)
+    .sorted_by(members => members[0])
+    .map(members => Group.of(members, @variables))
+}
+
+// The gradient is zero for a square of equal counts, or a product of counts that are zero, and it
+// can lead to the lesser of two summits. So climbs start in these directions too.
+fn Climber.fixed_starts(self, groups: [Group]) -> List<List<F64>> {
+  var directions: List<List<F64>> = [all_up(groups.size + 1)]
+  var rng = random.new(0)  // The same input has to give the same interval.
+  for _ in 0..scattered_starts {
+    direction = normalized(List.filled_by(groups.size + 1, _ => rng.normal()))
+    directions.append([direction, direction.map(part => -part)])
+  }
+
+  directions.map(direction => {
+    var place = List.filled(@variables.size, 0.0) + [direction[groups.size]]
+    for i, group in groups {
+      // Going down would leave a count of zero where it is, and any one of those flattens a
+      // product.
+      group.move(edit place, if group.is_near_zero { direction[i].abs() } else { direction[i] })
     }
 
-    point[index] = variable.observed
+    place
+  })
+}
+
+fn Climber.lone_place(self, group: Group, distance: F64) -> List<F64> {
+  var place = List.filled(@variables.size + 1, 0.0)
+  group.move(edit place, distance)
+  place
+}
+
+// A small count in a divisor makes a sharp peak near its low limit, which a climb from anywhere
+// else can pass by. So climbs also start where one group alone gets furthest toward the goal.
+fn Climber.lone_starts(self, groups: [Group]) -> List<List<F64>> {
+  observed = @variables.map(variable => variable.observed)
+  var tried = List<(Size, F64, F64)>()
+  for at, group in groups {
+    for distance in [-1.0, 1.0] {
+      var point = copy observed
+      for i, index in group.members {
+        point[index] = @variables[index].limit_at(distance * group.parts[i])
+      }
+
+      if point != observed { tried.push((at, distance, @height(point))) }
+    }
   }
 
   tried.sort_by(((_, _, height)) => -height)
-  tried.first_items(max_lone_starts).map(((index, distance, _)) => {
-    List.filled_by(@variables.size + 1, i => if i == index { distance } else { 0.0 })
-  })
+  tried.first_items(max_lone_starts).map(((at, distance, _)) => @lone_place(groups[at], distance))
 }
 
 // A product is flat where one of its counts is zero, so nothing there shows that another factor
 // could change sign. These starts come from ground on which no count quite gets to zero.
-fn Climber.lifted_starts(self, fixed: [List<F64>]) -> List<List<F64>> {
+fn Climber.lifted_starts(self, groups: [Group], fixed: [List<F64>]) -> List<List<F64>> {
   lifted = Climber { ..self, lifted_toward: point_at(@variables, all_up(@variables.size + 1)) }
-  lifted.lone_starts() + fixed.map(start => lifted.climb(start, rough_tolerance).place)
+  lifted.lone_starts(groups) + fixed.map(start => lifted.climb(start, rough_tolerance).place)
 }
 
 fn Climber.highest_summit(self) -> Position {
-  fixed = fixed_starts(@variables)
-  chosen = if @variables.any(is_near_zero) { @lifted_starts(fixed) } else { @lone_starts() }
+  groups = @groups()
+  fixed = @fixed_starts(groups)
+  chosen = if groups.any(group => group.is_near_zero) {
+    @lifted_starts(groups, fixed)
+  } else {
+    @lone_starts(groups)
+  }
+
   var best = @climb(@steepest(), rough_tolerance)
   for start in fixed + chosen.map(place => nudged(place)) {
     summit = @climb(start, rough_tolerance)
