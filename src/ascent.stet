@@ -5,14 +5,18 @@
 import ./wide { Overflow }
 
 const max_steps = 1000
+
+// A climb can close in on a height of 0 for ever, with gains that are never small beside it.
+const max_steps_below_zero = 25
+
 const remembered_steps = 8
 const first_step_length = 0.25
 const least_step_length = 1e-12
 
 pub data Position { place: List<F64>, height: F64 }
 
-// Heights should be measured from one that's typical, since a gain counts as none if it's less than
-// `tolerance` times the height.
+// Heights are measured from one that's already been reached, so only a summit above 0 matters. A
+// gain counts as none if it's less than `tolerance` times the height.
 pub fn climb(
   take start: List<F64>,
   tolerance: F64,
@@ -21,7 +25,9 @@ pub fn climb(
 ) -> Position {
   var here = Position { height: height_at(start), place: start }
   var slope = along_sphere(gradient_at(here.place), here.place), history = List<Bend>()
-  for _ in 0..max_steps {
+  for steps in 0..max_steps {
+    if here.height < 0.0 and steps >= max_steps_below_zero { break }
+
     least_gain = here.height.abs() * tolerance
     next = step_from(here, slope, best_step(slope, history), least_gain, place => height_at(place))
     if next.height - here.height <= least_gain {

@@ -42,14 +42,16 @@ END
 cmp expected out
 
 # No unit is slow, even where floats can't tell what a bound is: beside a far larger constant, or
-# where large terms cancel.
+# where large terms cancel. Nor is a sum of squares, which a climb can take ever nearer to 0.
 band='within -1 to 1000000000000000000000000000000000000000'
+gap='(canary.failed_# - baseline.failed_#)'
 for size in 4e-7 400 4e11 4e20; do
   write_counters 150 "$size"
   for formula in \
     "$(sum_of 150 "$lost")" \
     "1000000000000000000000000 + $(sum_of 150 "$lost")" \
-    "$(sum_of 150 'canary.bytes_# - canary.bytes_# * (1 - canary.failed_# / canary.jobs_#)')"
+    "$(sum_of 150 'canary.bytes_# - canary.bytes_# * (1 - canary.failed_# / canary.jobs_#)')" \
+    "$(sum_of 150 "$gap * $gap * canary.bytes_#")"
   do
     echo "m = $formula $band" > metrics
     expect_pass_within 20 "shards of $size in $(cut -c 1-70 metrics)"
