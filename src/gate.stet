@@ -623,9 +623,6 @@ fn measure(metric: Metric, declared: Declarations, export: Export, z: F64) -> Ou
     if is_amount_in(metric, counter, declared) and has_no_base(counter, declared, export) {
       result is :no_data(_)
     }
-  } by {
-    unfold has_scarce_amount(:canary, metric, declared, export)
-    unfold has_scarce_amount(:baseline, metric, declared, export)
   }
 
   if empty_window(metric, export) is some(window) { return :no_data(:no_requests(window)) }
