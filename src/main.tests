@@ -769,6 +769,138 @@ test "zeros and unnamed counters are fine, and a base that's 0 everywhere gives 
   })
 }
 
+test "an amount can't be a base, even if it has a spread" with scenarios {
+  lines: List<Text> = [
+    "amount db_ms per db_calls spread 2",
+    "share hits of db_ms",
+    "hit_rate = canary.hits / canary.db_ms within 0 to 1",
+  ]
+  with_tool(() => {
+    expect run_on(lines, "requests,5000,90000 db_calls,400,7000 db_ms,9000,160000 hits,300,5200")
+      == refused(["metrics:2: db_ms is an amount, so it can't be a base"])
+  })
+}
+
+test "a divisor that could be zero gives no data, and one that's safely negative is judged"
+    with scenarios {
+  gap = "(canary.ms / canary.requests - baseline.ms / baseline.requests)"
+  lines: List<Text> = [
+    "squared_gap = {gap} * {gap} within 0 to 200",
+    "over_gap = 1 / ({gap} * {gap}) within 0 to 1",
+    "timeout_ratio = canary.timeouts / baseline.timeouts within 0 to 2",
+    "negated = 1000 * canary.timeouts / -canary.requests within -10 to 0",
+  ]
+  expected = """
+    metric         estimate  95% interval        tolerance           result
+    squared_gap      9.0000  0.0000 to 186.9223  0.0000 to 200.0000  pass
+    over_gap              -  -                   0.0000 to 1.0000    no data: a divisor could be zero
+    timeout_ratio         -  -                   0.0000 to 2.0000    no data: a divisor could be zero
+    negated         -3.0000  -8.8212 to -1.0202  -10.0000 to 0.0000  pass
+
+    HOLD: 2 of 4 metrics passed
+
+    """
+  with_tool(() => {
+    expect run_on(lines, "requests,1000,1000 ms,120000,123000 timeouts,3,0")
+      == CommandResult { exit_code: 1, stdout: expected }
+  })
+}
+
+test "a huge constant that cancels changes nothing in a metric's row" with scenarios {
+  huge = "1{"0".repeat(30)}"
+  lines: List<Text> = [
+    "plain = canary.errors / baseline.errors within 0 to 9",
+    "padded = {huge} + canary.errors / baseline.errors - {huge} within 0 to 9",
+  ]
+  expected = """
+    metric  estimate  95% interval      tolerance         result
+    plain     1.5000  0.2653 to 8.4782  0.0000 to 9.0000  pass
+    padded    1.5000  0.2653 to 8.4782  0.0000 to 9.0000  pass
+
+    PASS: 2 of 2 metrics passed
+
+    """
+  with_tool(() => {
+    expect run_on(lines, "requests,1000,1000 errors,3,2") == CommandResult { stdout: expected }
+  })
+}
+
+test "a sharp peak above the band holds the release" with scenarios {
+  errors = "(1000000 * baseline.errors / baseline.requests)"
+  formula = "120000 * canary.slow / canary.requests + 0.09 / {errors} / {errors} / {errors}"
+  rows = "requests,1000000,1000000 slow,5000,0 errors,0,1"
+  expected = """
+    metric  estimate  95% interval          tolerance           result
+    score   600.0900  583.6807 to 618.4860  0.0000 to 618.0000  fail
+
+    HOLD: 0 of 1 metric passed
+
+    """
+  with_tool(() => {
+    expect run_on(["score = {formula} within 0 to 618"], rows)
+      == CommandResult { exit_code: 1, stdout: expected }
+  })
+}
+
+test "a metric that overflows has no data, and the others are still judged" with scenarios {
+  lines: List<Text> = [
+    "ok = 1000 * canary.errors / canary.requests within 0 to 20",
+    "square = canary.bytes * canary.bytes within 0 to 1",
+  ]
+  expected = """
+    metric  estimate  95% interval       tolerance          result
+    ok       10.0000  5.4319 to 18.4095  0.0000 to 20.0000  pass
+    square         -  -                  0.0000 to 1.0000   no data: the numbers are too large to compute with
+
+    HOLD: 1 of 2 metrics passed
+
+    """
+  with_tool(() => {
+    expect run_on(lines, "requests,1000,1000 errors,10,0 bytes,1e200,0")
+      == CommandResult { exit_code: 1, stdout: expected }
+  })
+}
+
+test "fractions of requests add up to exactly 100, and the last confidence applies" with scenarios {
+  expected = """
+    metric   estimate  99% interval         tolerance           result
+    mean_ms  122.0000  94.3626 to 157.7320  0.0000 to 170.0000  pass
+
+    PASS: 1 of 1 metric passed
+
+    """
+  with_tool(() => {
+    write_file("metrics", "mean_ms = canary.ms / canary.requests within 0 to 170")
+    write_export("eu", "requests,25.4,5000 ms,3100,600000")
+    write_export("us", "requests,38.8,5000 ms,3900,600000")
+    write_export("asia", "requests,35.8,5000 ms,5200,600000")
+    expect run_command("metrics eu us asia --confidence 50 --confidence 99")
+      == CommandResult { stdout: expected }
+  })
+}
+
+test "an export that lacks the squares that another has is named" with scenarios {
+  with_tool(() => {
+    write_file("metrics", "mean_ms = canary.ms / canary.requests within 0 to 130")
+    write_export("eu", "requests,20000,400000 ms,2480000,48000000 ms_squares,900000000,17000000000")
+    write_export("us", "requests,30000,550000 ms,3670000,66000000")
+    expect run_command("metrics eu us")
+      == refused(["us: canary.ms_squares is missing, though another export has it"])
+  })
+}
+
+test "an unknown counter is reported in place of a share that's too large" with scenarios {
+  lines: List<Text> = [
+    "share hits of lookups",
+    "hit_rate = canary.hits / canary.lookups within 0.9 to 1",
+    "retry_rate = canary.retries / canary.requests within 0 to 0.1",
+  ]
+  with_tool(() => {
+    expect run_on(lines, "requests,5000,90000 lookups,400,7000 hits,401,6500")
+      == refused(["retry_rate: unknown counter canary.retries"])
+  })
+}
+
 test "a report that can't be written is never a pass" with scenarios {
   with_tool(() => {
     process = start_command("metrics counters")
