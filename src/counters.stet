@@ -32,6 +32,10 @@ pub fn Export.requests(self, window: Window) -> Total {
     else panic("an export without requests is refused as it's read")
 }
 
+pub spec fn Export.has_no_requests(self, window: Window) -> Bool {
+  @totals.get(Counter { window, name: "requests" }) is some(requests) and requests == 0.0
+}
+
 // The counter NAME_squares, if the export has it, says how unevenly NAME is spread over requests.
 pub fn Export.squares(self, counter: Counter) -> Total? {
   claim identical(result, @totals.get(Counter {

@@ -1,3 +1,6 @@
+import ./faults { Unknown, UnknownCounters }
+import ./squares { Flaw }
+
 // `rows` are the export's, with a space between them.
 fn findings_for(lines: [Text], rows: Str) -> List<Finding> {
   export = counters.parse("counter,canary,baseline\n{rows.replace(" ", "\n")}\n")
@@ -45,13 +48,13 @@ test "each unknown counter is reported once for its metric, even if a window is 
   expect findings_for(
     [canary_only, typo, both],
     "requests,{each(0, 9)},9 errors,0,",
-  ) fails UnknownCounters {
-    all: Set.of([
+  ) fails Fault.unknown(UnknownCounters {
+    named: Set.of([
       Unknown { metric: "typo", counter: Counter { window: :canary, name: "erors" } },
       Unknown { metric: "gap", counter: Counter { window: :baseline, name: "errors" } },
     ]),
     declared: [],
-  }
+  })
 }
 
 // With no errors in n requests, a true rate of 3 / n still has a 5% chance of showing none.
@@ -125,7 +128,7 @@ test "only the squares of a named counter, in a named window that has requests, 
 
 test "unknown counters are refused before any squares are checked" {
   rows = "requests,100,100 errors,9, errors_squares,0,"
-  expect findings_for([canary_only, baseline_only], rows) fails UnknownCounters { .. }
+  expect findings_for([canary_only, baseline_only], rows) fails Fault.unknown(_)
 }
 
 test "a total passes the widest band unless it's larger than its requests, and they're below 100" {
@@ -164,16 +167,16 @@ test "a counter's whole chain of bases has to be known, but only in the window t
   expect findings_for(
     timeouts,
     "requests,900,9 timeouts,1,1 errors,2,2 calls,,3",
-  ) fails UnknownCounters {
-    all: Set.of([Unknown { metric: "m", counter: Counter { window: :canary, name: "calls" } }]),
+  ) fails Fault.unknown(UnknownCounters {
+    named: Set.of([Unknown { metric: "m", counter: Counter { window: :canary, name: "calls" } }]),
     declared: [],
-  }
+  })
 }
 
 test "the rules about squares and too few requests cover the bases too" {
   rows = "timeouts,1,1 errors,2,2 calls,100,100"
   squares = "{each("errors", "calls")}_squares,{each("", "0")},500"
-  expect findings_for(timeouts, "requests,900,9 {rows} {squares}") fails BrokenCounters { .. }
+  expect findings_for(timeouts, "requests,900,9 {rows} {squares}") fails Fault.broken(_)
   expect findings_for(timeouts, "requests,99,900 {rows}")[0].outcome
     == :no_data(:too_few_requests(:canary))
 }
@@ -181,11 +184,8 @@ test "the rules about squares and too few requests cover the bases too" {
 // In 100 calls, the least sum of squares is 10,000. It's 1,000,000 in one request.
 fn flaw_of(declaration: Str, requests: Int, calls: Int, squares: Str) -> Flaw? {
   rows = "requests,{requests},9 calls,{calls},9 x,1000,9 x_squares,{squares}"
-  _ = findings_for(
-    [declaration, "m = canary.x within 0 to 1"],
-    rows,
-  ) catch BrokenCounters { sums, .. } {
-    return sums.keys()[0].flaw
+  _ = findings_for([declaration, "m = canary.x within 0 to 1"], rows) catch Fault.broken(broken) {
+    return broken.squares.keys()[0].flaw
   }
 
   none
@@ -214,7 +214,7 @@ test "a named share is refused exactly when it's larger than its base, in a wind
   formula = each("baseline.errors", "baseline.timeouts", "baseline.calls")
   lines = copy timeouts[..2] + ["m = {formula} within 0 to 1"]
   is_broken = excess > 0.0 and requests > 0 and formula != "baseline.calls"
-  expect (findings_for(lines, rows).is_empty() catch BrokenCounters { .. } { true }) == is_broken
+  expect (findings_for(lines, rows).is_empty() catch Fault.broken(_) { true }) == is_broken
 }
 
 // `a` is per `calls`, and `b` is per request.

@@ -2,10 +2,11 @@ import cli
 import io
 import system
 import ./counters { Export }
-import ./gate { Broken, BrokenCounters, Finding, Oversized, Stray, Unknown, UnknownCounters }
+import ./faults { BrokenSquares, Fault, Oversized, Stray, Unknown }
+import ./gate { Finding }
 import ./interval
 import ./metrics { MetricsFile }
-import ./regions { Fault, FaultyExports }
+import ./regions { FaultyExports }
 import ./report
 import ./sampling { Confidence }
 import ./sums { TooLarge }
@@ -123,8 +124,7 @@ fn review_files(options: Options) -> List<Finding> {
       FaultyExports { all } => all.flat_map(((position, fault)) => {
         explain(fault).map(message => "{name_of(options.counters[position])}: {message}")
       })
-      UnknownCounters(unknown) => explain(:unknown(unknown))
-      BrokenCounters(broken) => explain(:broken(broken))
+      Fault(fault) => explain(fault)
     }
 
     fail Refusal { messages }
@@ -133,14 +133,14 @@ fn review_files(options: Options) -> List<Finding> {
 
 fn explain(fault: Fault) -> List<Text> {
   match fault {
-    :unknown(UnknownCounters { all, declared }) => {
-      declared.map(name => explain_unknown_declared(name))
-        + all.map(unknown => explain_unknown(unknown))
+    :unknown(unknown) => {
+      unknown.declared.map(name => explain_unknown_declared(name))
+        + unknown.named.map(counter => explain_unknown(counter))
     }
-    :broken(BrokenCounters { shares, sums, strays }) => {
-      shares.map(oversized => explain_oversized(oversized))
-        + sums.map(broken => explain_broken(broken))
-        + strays.map(stray => explain_stray(stray))
+    :broken(broken) => {
+      broken.shares.map(oversized => explain_oversized(oversized))
+        + broken.squares.map(squares => explain_squares(squares))
+        + broken.strays.map(stray => explain_stray(stray))
     }
   }
 }
@@ -157,7 +157,7 @@ fn explain_oversized(oversized: Oversized) -> Text {
   "{oversized.share.full_name()} is larger than its base, {oversized.base.full_name()}"
 }
 
-fn explain_broken(broken: Broken) -> Text {
+fn explain_squares(broken: BrokenSquares) -> Text {
   name = "{broken.counter.full_name()}_squares"
   match broken.flaw {
     :one_sided => "{name} is missing, though the {broken.counter.window.other().name} has it"

@@ -2,6 +2,7 @@
 import math { tau }
 import random
 import ./counters { Export, Window }
+import ./faults { Fault }
 import ./gate
 import ./metrics
 import ./regions
@@ -137,7 +138,7 @@ fn bounds_of(outcome: gate.Outcome) -> (F64, F64) {
 fn expect_outcome(formula: Str, windows: Windows, level: Level, model: Limits?) {
   export = windows.export()
   if windows.refuses(formula) {
-    expect outcome_of(formula, export, level) fails gate.BrokenCounters { .. }
+    expect outcome_of(formula, export, level) fails Fault.broken(_)
   } else if formula.contains("canary.x") and windows.canary.has_too_few_requests() {
     expect outcome_of(formula, export, level) == :no_data(:too_few_requests(:canary))
   } else if formula.contains("baseline.x") and windows.baseline.has_too_few_requests() {
@@ -300,7 +301,7 @@ fn expect_share_as_modeled(window: Calls, level: Level) {
   has_broken_squares =
     window.tail is some(tail) and x > 0 and 100 * Int(tail) * requests < 99 * max(Int(calls), 1)
   if x > calls or window.has_too_many() or has_broken_squares {
-    expect window.outcome(share, formula, level) fails gate.BrokenCounters { .. }
+    expect window.outcome(share, formula, level) fails Fault.broken(_)
   } else if window.has_too_few_requests() {
     expect window.outcome(share, formula, level) == :no_data(:too_few_requests(:canary))
   } else if calls < 100 {
@@ -320,7 +321,7 @@ fn expect_amount_as_modeled(window: Calls, spread: F64?, level: Level) {
 
   has_broken_squares = (tail is none and spread is none) or (tail == 0 and x > 0 and calls > 0)
   if window.has_too_many() or has_broken_squares {
-    expect window.outcome(amount, "canary.x", level) fails gate.BrokenCounters { .. }
+    expect window.outcome(amount, "canary.x", level) fails Fault.broken(_)
   } else if window.has_too_few_requests() {
     expect window.outcome(amount, "canary.x", level) == :no_data(:too_few_requests(:canary))
   } else if calls < 100 {

@@ -1,21 +1,14 @@
 // Reviews the sums of several exports, one from each region.
 import ./counters { Counter, Export }
-import ./gate { BrokenCounters, Finding, UnknownCounters }
+import ./faults { Fault, is_faulty }
+import ./gate { Finding }
 import ./metrics { MetricsFile }
 import ./sampling { Confidence }
 import ./squares
 import ./sums
 
-pub type Fault = unknown(UnknownCounters) | broken(BrokenCounters)
-
 // Each fault comes with its export's position.
 pub data FaultyExports { all: List<(Size, Fault)> }
-
-spec fn is_faulty(export: Export, file: MetricsFile, whole: Export) -> Bool {
-  gate.has_unknown_counter(file, export) or any metric in file.metrics {
-    gate.names_broken_counter(metric, file.declared, export, whole)
-  }
-}
 
 spec fn adds_its_squares(export: Export, file: MetricsFile, whole: Export) -> Bool {
   every metric in file.metrics {
@@ -46,7 +39,7 @@ pub fn review(file: MetricsFile, exports: [Export], confidence: Confidence) -> L
   // Several are judged by their sums, unless one of those is too large or an export is faulty.
   claim if exports.size != 1 {
     if sums.add_up(exports) returns whole
-        and (every export in exports { not is_faulty(export, file, whole) })
+        and (every export in exports { not is_faulty(file, export, whole) })
         and gate.review(file, whole, confidence) returns findings {
       succeeds and identical(result, findings)
     } else {
@@ -58,7 +51,7 @@ pub fn review(file: MetricsFile, exports: [Export], confidence: Confidence) -> L
   claim if succeeds {
     every export in exports {
       every metric in file.metrics {
-        not gate.names_unknown_counter(metric, file.declared, export)
+        not faults.names_unknown_counter(metric, file.declared, export)
       }
     }
   }
@@ -72,7 +65,7 @@ pub fn review(file: MetricsFile, exports: [Export], confidence: Confidence) -> L
     every export in exports {
       every i, metric in file.metrics {
         every counter in file.declared.named_by(metric.formula) {
-          if gate.exceeds_base(counter, file.declared, export) { not result[i].passes() }
+          if faults.exceeds_base(counter, file.declared, export) { not result[i].passes() }
         }
       }
     }
@@ -104,7 +97,7 @@ pub fn review(file: MetricsFile, exports: [Export], confidence: Confidence) -> L
 }
 
 fn check_each(file: MetricsFile, exports: [Export], whole: Export) {
-  claim fails == any export in exports { is_faulty(export, file, whole) }
+  claim fails == any export in exports { is_faulty(file, export, whole) }
 
   claim if succeeds {
     every export in exports { adds_its_squares(export, file, whole) }
@@ -113,21 +106,14 @@ fn check_each(file: MetricsFile, exports: [Export], whole: Export) {
   // Every faulty export is blamed, and no other is.
   claim if fails FaultyExports { all } {
     every position, export in exports {
-      is_faulty(export, file, whole) == any blamed in all { blamed.0 == position }
+      is_faulty(file, export, whole) == any blamed in all { blamed.0 == position }
     }
   }
 
-  var faults = List<(Size, Fault)>()
+  var found = List<(Size, Fault)>()
   for position, export in exports {
-    gate.check_counters(file, export, whole) catch e {
-      fault: Fault = match e {
-        UnknownCounters(unknown) => :unknown(unknown)
-        BrokenCounters(broken) => :broken(broken)
-      }
-
-      faults.push((position, fault))
-    }
+    if faults.find(file, export, whole) is some(fault) { found.push((position, fault)) }
   }
 
-  if not faults.is_empty() { fail FaultyExports { all: faults } }
+  if not found.is_empty() { fail FaultyExports { all: found } }
 }

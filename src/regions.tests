@@ -1,11 +1,12 @@
 import ./counters { Counter }
+import ./faults { BrokenCounters, BrokenSquares, Oversized, Stray, Unknown, UnknownCounters }
 import ./fixtures { export_of }
-import ./gate { Broken, Oversized, Stray, Unknown }
 import ./metrics
 import ./squares { Flaw }
 
 const rate = "rate = canary.x / canary.requests within 0 to 1000"
 const canary_x = Counter { window: :canary, name: "x" }
+const canary_requests = Counter { window: :canary, name: "requests" }
 
 fn findings_for(declaration: Str, exports: [Text]) -> List<Finding> {
   review(metrics.parse("{declaration}\n{rate}"), exports.map(rows => export_of(rows)), 95.0)
@@ -17,13 +18,22 @@ fn expect_fault(declaration: Str, sound: Text, faulty: Text, fault: Fault) {
   expect findings_for(declaration, [sound, faulty]) fails FaultyExports { all: [(1, fault)] }
 }
 
-fn flawed(flaw: Flaw) -> Fault {
-  :broken(BrokenCounters { shares: Set(), sums: Set.of([Broken { counter: canary_x, flaw }]) })
+// Each of these counters is in an export that has no requests.
+fn strays_of(names: [Text]) -> Set<Stray> {
+  Set.of(names.map(name => Stray {
+    total: Counter { window: :canary, name },
+    lacks: canary_requests,
+  }))
 }
 
-fn oversized() -> Fault {
-  share = Oversized { share: canary_x, base: Counter { window: :canary, name: "requests" } }
-  :broken(BrokenCounters { shares: Set.of([share]), sums: Set() })
+fn flawed(flaw: Flaw, strays: [Text] = []) -> Fault {
+  squares = Set.of([BrokenSquares { counter: canary_x, flaw }])
+  :broken(BrokenCounters { shares: Set(), squares, strays: strays_of(strays) })
+}
+
+fn oversized(strays: [Text] = []) -> Fault {
+  shares = Set.of([Oversized { share: canary_x, base: canary_requests }])
+  :broken(BrokenCounters { shares, squares: Set(), strays: strays_of(strays) })
 }
 
 test "regions that are too thin or idle by themselves are judged together" {
@@ -39,7 +49,7 @@ test "regions that are too thin or idle by themselves are judged together" {
 
 test "a named counter that one export lacks isn't counted as zero" {
   unknown = UnknownCounters {
-    all: Set.of([Unknown { metric: "rate", counter: canary_x }]),
+    named: Set.of([Unknown { metric: "rate", counter: canary_x }]),
     declared: [],
   }
 
@@ -49,7 +59,7 @@ test "a named counter that one export lacks isn't counted as zero" {
 
 test "a declared one has to be in every export too, but no other does" {
   (sound, lacking) = ("requests,100,100 x,5,5 hits,1,1", "requests,100,100 x,5,5")
-  unknown = UnknownCounters { all: Set(), declared: ["hits"] }
+  unknown = UnknownCounters { named: Set(), declared: ["hits"] }
   expect_fault("share hits of requests", sound, lacking, :unknown(unknown))
   expect gate.release_passes(findings_for("", [sound, lacking]))
 }
@@ -88,23 +98,13 @@ test "an export whose total is 0 leaves nothing out" {
     == findings_for(declaration, [full])
 }
 
-// Adds that each of these counters is in an export that has no requests.
-fn with_strays(fault: Fault, names: [Text]) -> Fault {
-  :broken(broken) = fault else panic("only a known counter can be stray")
-  lacks = Counter { window: :canary, name: "requests" }
-  strays = names.map(name => Stray { total: Counter { window: :canary, name }, lacks })
-  :broken(BrokenCounters { ..broken, strays: Set.of(strays) })
-}
-
 test "a total from an export with no requests is still checked, if the window has some" {
   sound = "requests,900,9 calls,900,9 x,800,9 x_squares,800,9"
   stray = "requests,0,9 calls,5,9 x,50,9"
-  too_small = with_strays(flawed(:too_small("calls")), ["x", "calls"])
-  expect_fault("share x of requests", sound, "{stray} x_squares,500,9", with_strays(oversized(), [
-    "x",
-  ]))
+  too_small = flawed(:too_small("calls"), strays: ["x", "calls"])
+  expect_fault("share x of requests", sound, "{stray} x_squares,500,9", oversized(strays: ["x"]))
   expect_fault("amount x per calls", sound, "{stray} x_squares,9,9", too_small)
-  expect_fault("", sound, stray, with_strays(flawed(:partial), ["x"]))
+  expect_fault("", sound, stray, flawed(:partial, strays: ["x"]))
 
   idle = findings_for("share x of requests", [stray, "requests,0,9 x,1,1 x_squares,1,1"])
   expect idle[0].outcome == :no_data(:no_requests(:canary))
