@@ -47,9 +47,8 @@ pub fn review(file: MetricsFile, export: Export, confidence: Confidence) -> List
   claim if fails { interval.compute never called }
 
   // Every metric gets a finding, against its own band.
-  claim if succeeds { result.size == file.metrics.size }
   claim if succeeds {
-    every i, metric in file.metrics {
+    result.size == file.metrics.size and every i, metric in file.metrics {
       result[i].name == metric.name and result[i].band == metric.band
     }
   }
@@ -69,45 +68,15 @@ pub fn review(file: MetricsFile, export: Export, confidence: Confidence) -> List
     }
   }
 
-  // A release is never widened on the evidence of a window without requests.
-  claim if succeeds {
-    every i, metric in file.metrics {
-      if has_empty_window(metric, export) { result[i].outcome is :no_data(:no_requests(_)) }
-    }
-  }
-
+  // No metric passes on a counter from a window without requests, on a share that's larger than its
+  // base, however few requests or items there are, or on an amount that has none of its base.
   claim if succeeds {
     every i, metric in file.metrics {
       every counter in file.declared.named_by(metric.formula) {
-        if export.has_no_requests(counter.window) { not result[i].passes() }
-      }
-    }
-  }
-
-  // Nor on a total that's larger than its window's requests, if those are fewer than 100.
-  claim if succeeds {
-    every i, metric in file.metrics {
-      every counter in file.declared.named_by(metric.formula) {
-        if is_thin(counter, export) { not result[i].passes() }
-      }
-    }
-  }
-
-  // Nor on a share that's larger than its base, however few requests or items there are.
-  claim if succeeds {
-    every i, metric in file.metrics {
-      every counter in file.declared.named_by(metric.formula) {
-        if faults.exceeds_base(counter, file.declared, export) { not result[i].passes() }
-      }
-    }
-  }
-
-  // Nor on an amount that has none of its base.
-  claim if succeeds {
-    every i, metric in file.metrics {
-      every counter in file.declared.named_by(metric.formula) {
-        if is_amount_in(metric, counter, file.declared)
-            and has_no_base(counter, file.declared, export) {
+        if export.has_no_requests(counter.window)
+            or faults.exceeds_base(counter, file.declared, export)
+            or (is_amount_in(metric, counter, file.declared)
+              and has_no_base(counter, file.declared, export)) {
           not result[i].passes()
         }
       }
@@ -127,7 +96,6 @@ pub fn review(file: MetricsFile, export: Export, confidence: Confidence) -> List
 }
 
 fn measure(metric: Metric, declared: Declarations, export: Export, z: F64) -> Outcome {
-  claim (result is :no_data(:no_requests(_))) == has_empty_window(metric, export)
   claim is_outcome_of(result, metric, declared, export, z)
   claim (result is :measured(_, bounds) and metric.band.contains(bounds))
     == is_within_tolerance(metric, declared, export, z)

@@ -75,23 +75,19 @@ pub spec fn takes_in(band: Span, low: Fraction, high: Fraction) -> Bool {
   is_at_most(band.low.count.value(), low) and is_at_least(band.high.count.value(), high)
 }
 
-// Rounding never lets an interval that sticks out of its band pass, however little it sticks out.
-pub proof fn rounding_never_helps(low: Fraction, high: Fraction, band: Span) {
-  claim if band.contains(round_outward(low, high)) {
-    is_at_most(band.low.count.value(), low) and is_at_least(band.high.count.value(), high)
-  }
-}
-
-// Nor does it hold back an interval that's inside its band, however near the edge it is.
 pub proof fn rounding_never_decides(bounds: Span, low: Fraction, high: Fraction, band: Span) {
-  require is_rounded_outward(bounds, low, high), low.is_at_most(high)
+  require is_rounded_outward(bounds, low, high)
 
-  claim band.contains(bounds) == takes_in(band, low, high)
+  // An interval that sticks out of its band never passes, however little it sticks out.
+  claim if band.contains(bounds) { takes_in(band, low, high) }
+
+  // One that's inside its band is never held back, however near the edge it is.
+  claim if low.is_at_most(high) and takes_in(band, low, high) { band.contains(bounds) }
 
   points_keep_order(bounds.low.count.value(), band.low.count.value(), low)
 
   // The low bound is below the interval's high end too, so it can't be above the band.
-  prove is_at_most(bounds.low.count.value(), high)
+  prove if low.is_at_most(high) { is_at_most(bounds.low.count.value(), high) }
 }
 
 proof fn points_keep_order(fewer: Int, more: Int, number: Fraction) {
