@@ -2,7 +2,7 @@
 //
 // This is the L-BFGS method. It learns the ground's curvature from its last few steps, so that it
 // doesn't zigzag along a ridge or crawl across a plateau.
-import ./wide { Overflow }
+import ./overflow { Overflow }
 
 const max_steps = 1000
 

@@ -6,12 +6,12 @@
 import random
 import ./ascent { Position, normalized, plus }
 import ./expression { Expression }
+import ./overflow { Overflow }
+import ./precision { FloatTrial, Precision }
 import ./sampling { Uncertain }
-import ./wide { Overflow, Wide }
 
 const scattered_starts = 8
 const max_lone_starts = 64
-const least_wide_bits = 128
 
 // Every start gets a rough climb, and the best summit gets a fine one.
 const rough_tolerance = 1e-8
@@ -28,75 +28,47 @@ table Goal | sign: F64 {
 // Returns plausible points, among which are the lowest and the highest that were found. It fails if
 // the expression or its gradient is too large for a float at a plausible point.
 pub fn candidates(expression: Expression, variables: [Uncertain]) -> List<List<F64>> {
-  observed = variables.map(variable => variable.observed)
-  trial = try_floats(expression, variables, observed)
+  (observed, probe) = (observed_point(variables), probe_point(variables))
+  trial = FloatTrial.of(expression, observed, probe)
+  Goal.all.flat_map(goal => candidates_for(goal, expression, variables, trial))
+}
 
-  // The slope against a tiny operand can overflow, though the operand's own slope makes up for it.
-  is_blurred = trial.blurs(trial.change)
-    or (trial.error.is_finite()
-      and not expression.gradient(trial.probe).all(slope => slope.is_finite()))
-
-  var found = List<List<F64>>()
-  for goal in Goal.all {
-    var climber = Climber { expression, variables, goal, estimate: expression.value(observed) }
-    if is_blurred {
-      climber.precision = trial.enough_precision(expression, observed)
-    }
-
-    var best = climber.highest_summit()
+// Searches in ordinary floats if they'll do, and otherwise in wide ones.
+fn candidates_for(
+  goal: Goal,
+  expression: Expression,
+  variables: [Uncertain],
+  trial: FloatTrial,
+) -> List<List<F64>> {
+  if trial.ordinary is some(precision) {
+    climber = Climber { expression, variables, goal, precision }
+    best = climber.highest_summit()
 
     // One bound can be far nearer than the other, and the floats have to be good enough for each.
-    if not is_blurred and trial.blurs(best.height) {
-      climber.precision = trial.enough_precision(expression, observed)
-      best = climber.highest_summit()
-    }
-
-    // Floats can lose a small term beside a large one, and then misjudge which summit is best.
-    found.append([point_at(variables, climber.steepest()), point_at(variables, best.place)])
+    if not trial.blurs(best.height) { return points_to_judge(climber, best) }
   }
 
-  found
+  climber = Climber { expression, variables, goal, precision: trial.wide_enough() }
+  points_to_judge(climber, climber.highest_summit())
 }
 
-// The exact change from the observed point to `probe`, and how far floats are from it.
-type FloatTrial { probe: List<F64>, change: F64, error: F64 }
-
-// Floats can lose a term beside a far larger one, or flush it to zero, and a climb would then see
-// flat ground. This tries one point, where every variable has moved.
-fn try_floats(expression: Expression, variables: [Uncertain], observed: [F64]) -> FloatTrial {
-  probe = point_at(variables, all_up(variables.size + 1))
-  change = expression.exact_change(observed, probe) else fail Overflow {}
-  error = (expression.value(probe) - expression.value(observed) - change).abs()
-  FloatTrial { probe, change, error }
-}
-
-// Wide floats are slow, so they aren't worth it for an error that's far below a basis point.
-fn FloatTrial.blurs(self, distance: F64) -> Bool { @error > max(distance.abs() / 1e6, 1e-8) }
-
-// How many bits to work in, and the expression's value at the observed point in that many.
-type Precision { bits: Size, estimate: Wide }
-
-// A value is taken relative to the estimate, so that its float keeps the difference.
-fn Precision.change(self, expression: Expression, point: [F64]) -> F64 {
-  expression.wide_value(point, @bits).plus(@estimate.negated()).to_float()
-}
-
-// Doubles the bits until they give the exact change, as nearly as a float can tell.
-fn FloatTrial.enough_precision(self, expression: Expression, observed: [F64]) -> Precision {
-  var bits = least_wide_bits
-  loop {
-    {
-      precision = Precision { bits, estimate: expression.wide_value(observed, bits) }
-      error = (precision.change(expression, @probe) - @change).abs()
-      if error <= max(@change.abs(), 1.0) * 1e-15 { return precision }
-    } catch Overflow {} {}  // With too few bits, a divisor can round to zero.
-
-    bits *= 2
-  }
+// Floats can lose a small term beside a large one, and then misjudge which summit is best. So the
+// steepest place is offered too.
+fn points_to_judge(climber: Climber, best: Position) -> List<List<F64>> {
+  [point_at(climber.variables, climber.steepest()), point_at(climber.variables, best.place)]
 }
 
 fn point_at(variables: [Uncertain], place: [F64]) -> List<F64> {
   List.filled_by(variables.size, i => variables[i].limit_at(place[i]))
+}
+
+fn observed_point(variables: [Uncertain]) -> List<F64> {
+  variables.map(variable => variable.observed)
+}
+
+// A plausible point where every variable has moved, so that no count is zero and no term is hidden.
+fn probe_point(variables: [Uncertain]) -> List<F64> {
+  point_at(variables, all_up(variables.size + 1))
 }
 
 // The variables move unequally, so that they don't cancel.
@@ -125,8 +97,7 @@ type Climber {
   expression: read Expression,
   variables: [Uncertain],
   goal: Goal,
-  estimate: F64,
-  precision: Precision? = none,      // This is none where ordinary floats will do.
+  precision: Precision,
   lifted_toward: List<F64>? = none,  // Every point moves a little of the way to this one.
 }
 
@@ -138,31 +109,18 @@ fn Climber.lifted(self, take point: List<F64>) -> List<F64> {
 
 // How far the expression is from its estimate, toward the goal.
 fn Climber.height(self, take point: List<F64>) -> F64 {
-  at = @lifted(point)
-  change = if @precision is some(precision) {
-    precision.change(@expression, at)
-  } else {
-    @expression.value(at) - @estimate
-  }
-
+  change = @precision.change(@expression, @lifted(point))
   if not change.is_finite() { fail Overflow {} }
   @goal.sign * change
 }
 
 fn Climber.gradient(self, take point: List<F64>) -> List<F64> {
-  at = @lifted(point)
-  gradient = if @precision is some(precision) {
-    @expression.wide_gradient(at, precision.bits)
-  } else {
-    @expression.gradient(at)
-  }
-
-  gradient.map(slope => @goal.sign * slope)
+  @precision.gradient(@expression, @lifted(point)).map(slope => @goal.sign * slope)
 }
 
 // This is where ordinary propagation of errors would go. It's the summit if just one thing varies.
 fn Climber.steepest(self) -> List<F64> {
-  gradient = @gradient(@variables.map(variable => variable.observed))
+  gradient = @gradient(observed_point(@variables))
   gains = List.filled_by(gradient.size, i => {
     gradient[i] * if gradient[i] > 0.0 { @variables[i].up } else { @variables[i].down }
   })
@@ -173,7 +131,7 @@ fn Climber.steepest(self) -> List<F64> {
 // Those that are only added together have the same slope everywhere, and others seldom do anywhere.
 fn Climber.groups(self) -> List<Group> {
   var by_slope = Map<u64, List<Size>>(), flat = List<List<Size>>()
-  for index, slope in @gradient(point_at(@variables, all_up(@variables.size + 1))) {
+  for index, slope in @gradient(probe_point(@variables)) {
     // Traffic that cancels has a slope of 0 or nearly so, as the formula's rounding happens to
     // fall.
     if slope == 0.0 {
@@ -219,7 +177,7 @@ fn Climber.lone_place(self, group: Group, distance: F64) -> List<F64> {
 // A small count in a divisor makes a sharp peak near its low limit, which a climb from anywhere
 // else can pass by. So climbs also start where one group alone gets furthest toward the goal.
 fn Climber.lone_starts(self, groups: [Group]) -> List<List<F64>> {
-  observed = @variables.map(variable => variable.observed)
+  observed = observed_point(@variables)
   var tried = List<(Size, F64, F64)>()
   for at, group in groups {
     for distance in [-1.0, 1.0] {
@@ -239,7 +197,7 @@ fn Climber.lone_starts(self, groups: [Group]) -> List<List<F64>> {
 // A product is flat where one of its counts is zero, so nothing there shows that another factor
 // could change sign. These starts come from ground on which no count quite gets to zero.
 fn Climber.lifted_starts(self, groups: [Group], fixed: [List<F64>]) -> List<List<F64>> {
-  lifted = Climber { ..self, lifted_toward: point_at(@variables, all_up(@variables.size + 1)) }
+  lifted = Climber { ..self, lifted_toward: probe_point(@variables) }
   lifted.lone_starts(groups) + fixed.map(start => lifted.climb(start, rough_tolerance).place)
 }
 

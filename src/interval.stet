@@ -6,8 +6,8 @@ import ./expression { Constant, Expression, Step }
 import ./extremes
 import ./factors { Factor }
 import ./fraction { Fraction }
+import ./overflow { Overflow }
 import ./sampling { Anchored, Uncertain }
-import ./wide
 
 // These are exact, and haven't been rounded yet. `estimate` is the value at the observed totals.
 pub data Interval { estimate: Fraction, low: Fraction, high: Fraction }
@@ -81,7 +81,7 @@ fn plausible_range(
 
   model = Model.of(factors.expand(formula, declared, export), declared, export, z)
   estimate = model.exact_value(model.variables.map(variable => variable.observed))
-  points = extremes.candidates(model.expression, model.variables) catch wide.Overflow {} {
+  points = extremes.candidates(model.expression, model.variables) catch Overflow {} {
     fail NoInterval.overflow
   }
 

@@ -2,9 +2,7 @@
 // fractions, they don't grow with each term of a long formula.
 import big { Integer }
 import ./fraction { Fraction }
-
-// A number is too large for an ordinary float, or is the result of dividing by zero.
-pub data Overflow {}
+import ./overflow { Overflow }
 
 // It's digits × 2^exponent. A result keeps the leading `bits` of its digits.
 pub type Wide { digits: Integer, exponent: Int, bits: Size }
