@@ -1,5 +1,6 @@
 import math { tau }
 import ./fixtures { postfix }
+import ./overflow { Overflow }
 
 fn found_range(words: Str, x: Uncertain, y: Uncertain) -> (F64, F64) {
   expression = postfix(words)
