@@ -26,7 +26,11 @@ fn step_for(word: Str) -> Step<Size> {
   }
 }
 
-// `rows` are the export's, with a space between them.
-pub fn export_of(rows: Str) -> Export {
-  counters.parse("counter,canary,baseline\n{rows.replace(" ", "\n")}\n")
+// Returns an export's text. `rows` have a space between them, and `windows` names their columns.
+pub fn csv_of(rows: Str, windows: Str = "canary,baseline") -> Text {
+  "counter,{windows}\n{rows.replace(" ", "\n")}\n"
+}
+
+pub fn export_of(rows: Str, windows: Str = "canary,baseline") -> Export {
+  counters.parse(csv_of(rows, windows))
 }

@@ -1,10 +1,9 @@
 import ./faults { Unknown, UnknownCounters }
+import ./fixtures { export_of }
 import ./squares { Flaw }
 
-// `rows` are the export's, with a space between them.
 fn findings_for(lines: [Text], rows: Str) -> List<Finding> {
-  export = counters.parse("counter,canary,baseline\n{rows.replace(" ", "\n")}\n")
-  review(metrics.parse(lines.join("\n")), export, 95.0)
+  review(metrics.parse(lines.join("\n")), export_of(rows), 95.0)
 }
 
 const canary_only = "own = canary.errors within -1000 to 1000"
@@ -113,13 +112,10 @@ table Squares | cell: Str {
 test "only the squares of a named counter, in a named window that has requests, can refuse a run" {
   (own, other) = (each(Squares.all), each(Squares.all))
   (requests, other_requests) = (each(0, 100), each(0, 100))
-  (window, header) = each(("canary", "canary,baseline"), ("baseline", "baseline,canary"))
+  (window, windows) = each(("canary", "canary,baseline"), ("baseline", "baseline,canary"))
   (named, squared) = (each("x", "y", "requests"), each("x", "requests"))
-  export = counters.parse(
-    "counter,{header}\nrequests,{requests},{other_requests}\nx,1000,1000\ny,1000,1000\n"
-      + "{squared}_squares,{own.cell},{other.cell}\n"
-  )
-
+  totals = "requests,{requests},{other_requests} x,1000,1000 y,1000,1000"
+  export = export_of("{totals} {squared}_squares,{own.cell},{other.cell}", windows)
   all = metrics.parse("first = 1 within 0 to 1\nm = 1 + {window}.{named} within 0 to 1")
   is_broken = own == :impossible or (own == :absent and other != :absent)
   is_checked = named == "x" and squared == "x" and requests > 0
@@ -134,13 +130,9 @@ test "unknown counters are refused before any squares are checked" {
 test "a total passes the widest band unless it's larger than its requests, and they're below 100" {
   (requests, other_requests) = (each(0.5, 1.0, 10.0, 99.0, 99.5, 100.0, 101.0), each(1, 1000))
   total = each(0.0, requests, requests + 0.25, requests * 50.0)
-  (window, header) = each(("canary", "canary,baseline"), ("baseline", "baseline,canary"))
-  squares_row = each("", "x_squares,{total * total * 3.0},0\n")
-  export = counters.parse(
-    "counter,{header}\nrequests,{requests},{other_requests}\nx,{total},5000\nunused,5000,5000\n"
-      + squares_row
-  )
-
+  (window, windows) = each(("canary", "canary,baseline"), ("baseline", "baseline,canary"))
+  totals = "requests,{requests},{other_requests} x,{total},5000 unused,5000,5000"
+  export = export_of("{totals}{each("", " x_squares,{total * total * 3.0},0")}", windows)
   formula = each("{window}.x", "1 + 0 * {window}.x / {window}.requests")
   findings = review(metrics.parse("m = {formula} within 0 to 1000000000"), export, 95.0)
   expect release_passes(findings) == (total <= requests or requests >= 100.0)

@@ -1,15 +1,13 @@
 import random
-import ./fixtures
+import ./fixtures { export_of }
 import ./metrics
 import ./tolerance
 
 const z_95 = 1.959963984540054
 
-// `rows` are the export's, with a space between them.
 fn interval_of(formula: Str, rows: Str, declarations: Str = "") -> Interval {
-  export = counters.parse("counter,canary,baseline\n{rows.replace(" ", "\n")}\n")
   file = metrics.parse("{declarations}\nm = {formula} within 0 to 1")
-  compute(file.metrics[0].formula, file.declared, export, z_95)
+  compute(file.metrics[0].formula, file.declared, export_of(rows), z_95)
 }
 
 fn bounds(formula: Str, rows: Str, declarations: Str = "") -> Text {

@@ -1,12 +1,12 @@
 // These tests run the real main on a simulated machine.
 import tasks
 import server/scenarios { CommandResult, run_command, start_command, write_file }
+import ./fixtures { csv_of }
 
 const example_metrics: [u8] = embed "../example/metrics.txt"
 const example_counters: [u8] = embed "../example/counters.csv"
 const example_eu: [u8] = embed "../example/eu.csv"
 const example_us: [u8] = embed "../example/us.csv"
-const header = "counter,canary,baseline\n"
 
 fn with_tool(scene: fn()) {
   scenarios.run(main, autostart: false, () => {
@@ -14,6 +14,17 @@ fn with_tool(scene: fn()) {
     write_file("counters", example_counters)
     scene()
   })
+}
+
+fn write_metrics(lines: [Text]) { write_file("metrics", "{lines.join("\n")}\n") }
+
+fn write_export(name: Str, rows: Str) { write_file(name, csv_of(rows)) }
+
+// Runs the tool on these lines of metrics, and one export.
+fn run_on(lines: [Text], rows: Str, options: Str = "") -> CommandResult {
+  write_metrics(lines)
+  write_export("counters", rows)
+  run_command("metrics counters {options}".trim())
 }
 
 fn refused(messages: [Text]) -> CommandResult {
@@ -51,7 +62,7 @@ test "a failed metric or one with no data holds the release" with scenarios {
 
     """
   with_tool(() => {
-    expect run_command("metrics -", input: "{header}requests,100,0\nerrors,0,0\nlatency_ms,900,0\n")
+    expect run_command("metrics -", input: csv_of("requests,100,0 errors,0,0 latency_ms,900,0"))
       == CommandResult { exit_code: 1, stdout: expected }
   })
 }
@@ -60,8 +71,8 @@ test "the report says why a formula has no interval" with scenarios {
   (errors, reason) =
     each(("0", "a divisor could be zero"), ("1e200", "the numbers are too large to compute with"))
   with_tool(() => {
-    write_file("metrics", "m = canary.errors * canary.errors / canary.errors within 0 to 1")
-    result = run_command("metrics -", input: "{header}requests,100,100\nerrors,{errors},0\n")
+    metric = "m = canary.errors * canary.errors / canary.errors within 0 to 1"
+    result = run_on([metric], "requests,100,100 errors,{errors},0")
     expect result.exit_code == 1
     expect result.stdout.ends_with("no data: {reason}\n\nHOLD: 0 of 1 metric passed\n")
   })
@@ -89,9 +100,8 @@ test "the confidence that's printed is the one that's applied" with scenarios {
   )
 
   with_tool(() => {
-    write_file("metrics", "m = 1000 * canary.errors / canary.requests within 0 to 18.41")
-    write_file("counters", "{header}requests,1000,1\nerrors,10,0\n")
-    result = run_command("metrics counters --confidence {percent}")
+    metric = "m = 1000 * canary.errors / canary.requests within 0 to 18.41"
+    result = run_on([metric], "requests,1000,1 errors,10,0", "--confidence {percent}")
     expect result.stdout.contains("{percent}% interval") and result.stdout.contains(bounds)
     expect result.exit_code == exit_code
   })
@@ -101,7 +111,7 @@ test "one failing metric holds the release, wherever it is in the file" with sce
   failing = each(0, 3, 39)
   with_tool(() => {
     lines = List.filled_by(40, i => "m{i} = {if i == failing { 2 } else { 1 }} within 0 to 1")
-    write_file("metrics", lines.join("\n"))
+    write_metrics(lines)
     result = run_command("metrics counters")
     expect result.exit_code == 1
     expect result.stdout.ends_with("HOLD: 39 of 40 metrics passed\n")
@@ -111,7 +121,7 @@ test "one failing metric holds the release, wherever it is in the file" with sce
 
 test "unknown counters are named, and no result is printed" with scenarios {
   with_tool(() => {
-    expect run_command("metrics -", input: "{header}requests,9,9\nerrors,0,\nlatency_ms,,5\n")
+    expect run_command("metrics -", input: csv_of("requests,9,9 errors,0, latency_ms,,5"))
       == refused([
         "extra_errors: unknown counter baseline.errors",
         "latency_ratio: unknown counter canary.latency_ms",
@@ -124,7 +134,7 @@ test "input that can't be used is refused, with its file and line" with scenario
     expect run_command("metrics gone") == refused(["gone: no such file or folder"])
     expect run_command("metrics -", input: [0xff])
       == refused(["standard input: it isn't UTF-8 text"])
-    expect run_command("metrics -", input: "{header}requests,-1,1\n")
+    expect run_command("metrics -", input: csv_of("requests,-1,1"))
       == refused(["standard input:2: canary.requests isn't a number of 0 or more"])
 
     write_file("metrics", "")
@@ -137,7 +147,7 @@ const cut_short = "it doesn't end with a line feed, so it may have been cut shor
 test "an export that lost its last digit is refused, from a file or standard input" with scenarios {
   export = "counter,baseline,canary\nrequests,950000,50000\nerrors,990,55"
   with_tool(() => {
-    write_file("metrics", "errors_per_1000 = 1000 * canary.errors / canary.requests within 0 to 2")
+    write_metrics(["errors_per_1000 = 1000 * canary.errors / canary.requests within 0 to 2"])
     write_file("counters", export)
     expect run_command("metrics -", input: export) == refused(["standard input: {cut_short}"])
     expect run_command("metrics counters") == refused(["counters: {cut_short}"])
@@ -158,26 +168,18 @@ const latency_ratio = "latency_ratio = (canary.ms / canary.requests) / (baseline
 test "a sum of squares that's one-sided or too small is refused" with scenarios {
   missing = "canary.ms_squares is missing, though the baseline has it"
   too_small = "baseline.ms_squares is too small to be possible for its total and requests"
-  totals = "{header}requests,1000,1000\nms,100000,100000\n"
+  totals = "requests,1000,1000 ms,100000,100000"
   with_tool(() => {
-    write_file("metrics", mean_ms)
-    expect run_command("metrics -", input: "{totals}ms_squares,,10000000000\n")
-      == refused([missing])
-
-    write_file("metrics", latency_ratio)
-    expect run_command("metrics -", input: "{totals}ms_squares,20000000,9899999\n")
-      == refused([too_small])
-
-    write_file("metrics", "{mean_ms}\n{latency_ratio}")
-    expect run_command("metrics -", input: "{totals}ms_squares,,5\n")
+    expect run_on([mean_ms], "{totals} ms_squares,,10000000000") == refused([missing])
+    expect run_on([latency_ratio], "{totals} ms_squares,20000000,9899999") == refused([too_small])
+    expect run_on([mean_ms, latency_ratio], "{totals} ms_squares,,5")
       == refused([missing, too_small])
   })
 }
 
 test "exactly 99% of the least is accepted, and squares that aren't used aren't checked"
     with scenarios {
-  rows =
-    "requests,100,1000\nms,10000,100000\nms_squares,990000,5\nbytes,70000,700000\nbytes_squares,,1"
+  rows = "requests,100,1000 ms,10000,100000 ms_squares,990000,5 bytes,70000,700000 bytes_squares,,1"
   expected = """
     metric   estimate  95% interval         tolerance           result
     mean_ms  100.0000  82.2272 to 121.6143  0.0000 to 125.0000  pass
@@ -186,8 +188,8 @@ test "exactly 99% of the least is accepted, and squares that aren't used aren't 
 
     """
   with_tool(() => {
-    write_file("metrics", "mean_ms = canary.ms / canary.requests within 0 to 125")
-    expect run_command("metrics -", input: "{header}{rows}\n") == CommandResult { stdout: expected }
+    expect run_on(["mean_ms = canary.ms / canary.requests within 0 to 125"], rows)
+      == CommandResult { stdout: expected }
   })
 }
 
@@ -202,15 +204,14 @@ test "a latency from one request has no data, and an empty window is reported fi
 
     """
   with_tool(() => {
-    write_file("metrics", "{mean_ms}\n{latency_ratio}\n")
-    expect run_command("metrics -", input: "{header}requests,1,0\nms,15,0\nms_squares,225,\n")
+    expect run_on([mean_ms, latency_ratio], "requests,1,0 ms,15,0 ms_squares,225,")
       == CommandResult { exit_code: 1, stdout: expected }
   })
 }
 
 test "on fewer than 100 requests, only totals that are no larger than them are judged"
     with scenarios {
-  lines = [
+  lines: List<Text> = [
     mean_ms,
     "baseline_ms = baseline.ms / baseline.requests within 0 to 110",
     latency_ratio,
@@ -229,27 +230,22 @@ test "on fewer than 100 requests, only totals that are no larger than them are j
 
     """
   with_tool(() => {
-    write_file("metrics", lines.join("\n"))
-    write_file("counters", "{header}requests,99,10\nms,4950,500\nerrors,0,0\nretries,0,10\n")
-    expect run_command("metrics counters") == CommandResult { exit_code: 1, stdout: expected }
+    expect run_on(lines, "requests,99,10 ms,4950,500 errors,0,0 retries,0,10")
+      == CommandResult { exit_code: 1, stdout: expected }
   })
 }
 
 test "a name with a hyphen isn't read as a subtraction, whatever the export has" with scenarios {
-  rows = "requests,50000,1000\n{each("errors,480,10\n", "")}{each("errors-404,400,1\n", "")}"
+  rows = "requests,50000,1000{each(" errors,480,10", "")}{each(" errors-404,400,1", "")}"
   reason = "a name can't have a hyphen, and a subtraction needs a space before the -"
   with_tool(() => {
-    write_file(
-      "metrics",
-      "not_found = 1000 * (canary.errors-404) / canary.requests within 0 to 3\n",
-    )
-    expect run_command("metrics -", input: "{header}{rows}")
+    expect run_on(["not_found = 1000 * (canary.errors-404) / canary.requests within 0 to 3"], rows)
       == refused(["metrics:1: column 34: {reason}"])
   })
 }
 
 test "any other - subtracts, and a dip below the band holds the release" with scenarios {
-  lines = [
+  lines: List<Text> = [
     "product = (3-canary.a) * baseline.a * baseline.b within 0 to 25",
     "spaced = 1000 * (canary.errors - 404) / canary.requests within 0 to 200",
     "unspaced = (canary.errors-baseline.errors) / canary.requests within -0.1 to 0.1",
@@ -264,9 +260,8 @@ test "any other - subtracts, and a dip below the band holds the release" with sc
 
     """
   with_tool(() => {
-    write_file("metrics", lines.join("\n"))
-    write_file("counters", "{header}requests,1000,1000\na,0,0\nb,0,0\nerrors,480,470\n")
-    expect run_command("metrics counters") == CommandResult { exit_code: 1, stdout: expected }
+    expect run_on(lines, "requests,1000,1000 a,0,0 b,0,0 errors,480,470")
+      == CommandResult { exit_code: 1, stdout: expected }
   })
 }
 
@@ -290,13 +285,6 @@ test "so does that dip in any other order, and one that two counts make together
     product = "baseline.a * (3 - canary.a * canary.b) * baseline.b"
     expect run_on(["m = {product} within 0 to 25"], rows).exit_code == 1
   })
-}
-
-// Runs the tool on these lines of metrics. `rows` are the export's, with a space between them.
-fn run_on(lines: [Text], rows: Str, options: Str = "") -> CommandResult {
-  write_file("metrics", "{lines.join("\n")}\n")
-  write_file("counters", "{header}{rows.replace(" ", "\n")}\n")
-  run_command("metrics counters {options}".trim())
 }
 
 test "a base that a named window lacks is unknown" with scenarios {
@@ -545,15 +533,12 @@ test "an amount varies with its base, by the larger of its spread and its square
   })
 }
 
-// `rows` are the export's, with a space between them.
-fn write_export(name: Str, rows: Str) { write_file(name, "{header}{rows.replace(" ", "\n")}\n") }
-
 const error_rate = "errors_per_1000 = 1000 * canary.errors / canary.requests within 0 to 1.5"
 const close_latency = "latency_ratio = (canary.ms / canary.requests) / (baseline.ms / baseline.requests) within 0.9 to 1.1"
 
 fn with_regions(scene: fn()) {
   with_tool(() => {
-    write_file("metrics", error_rate)
+    write_metrics([error_rate])
     write_export("eu.csv", "requests,20000,400000 errors,23,410 ms,2480000,48000000")
     write_file(
       "us.csv",
@@ -574,7 +559,7 @@ test "exports are added up, whatever the order of them and of their rows and col
 
     """
   with_regions(() => {
-    write_file("metrics", "{error_rate}\n{close_latency}\n")
+    write_metrics([error_rate, close_latency])
     expect run_command("metrics {each("eu.csv us.csv", "us.csv eu.csv")}")
       == CommandResult { stdout: expected }
   })
@@ -588,8 +573,9 @@ test "any of them may be standard input, and their squares are added too" with s
     success = canary.ok / canary.requests within 0.995 to 1
     db_per_call = canary.seconds / canary.db_calls within 0 to 0.15
     """
-  input = "{header}requests,7000,120000\nok,6992,119870\ndb_calls,260,4400\n"
-    + "seconds,27.5,431.25\nseconds_squares,14.75,180.5\n"
+  input = csv_of(
+    "requests,7000,120000 ok,6992,119870 db_calls,260,4400 seconds,27.5,431.25 seconds_squares,14.75,180.5"
+  )
   expected = """
     metric       estimate  99% interval      tolerance         result
     success        0.9988  0.9977 to 0.9994  0.9950 to 1.0000  pass
@@ -623,7 +609,7 @@ test "two exports of 60 requests make a window of 120" with scenarios {
 
     """
   with_tool(() => {
-    write_file("metrics", "mean_ms = canary.ms / canary.requests within 0 to 160")
+    write_metrics(["mean_ms = canary.ms / canary.requests within 0 to 160"])
     write_export("eu", "requests,60,5000 ms,7100,600000")
     write_export("us", "requests,60,8000 ms,7650,950000")
     expect run_command("metrics eu us") == CommandResult { stdout: expected }
@@ -641,7 +627,7 @@ test "a region that hasn't had the canary just adds to the baseline" with scenar
 
     """
   with_tool(() => {
-    write_file("metrics", "{extra_errors}\n{close_latency}\n")
+    write_metrics([extra_errors, close_latency])
     write_export("asia", "requests,0,300000 errors,0,290 ms,0,36300000")
     write_export("eu", "requests,20000,400000 errors,64,397 ms,2480000,48000000")
     expect run_command("metrics asia eu") == CommandResult { exit_code: 1, stdout: expected }
@@ -685,14 +671,14 @@ test "the first export that can't be read or is malformed is named" with scenari
     expect run_command("metrics eu.csv us.csv {each("asia.csv", "gone")}")
       == refused(["us.csv:3: canary.errors isn't a number of 0 or more"])
     expect run_command("metrics eu.csv gone us.csv") == refused(["gone: no such file or folder"])
-    expect run_command("metrics eu.csv - us.csv", input: "{header}requests,9,9")
+    expect run_command("metrics eu.csv - us.csv", input: csv_of("requests,9,9").trim_end())
       == refused(["standard input: {cut_short}"])
   })
 }
 
 test "a sum that's too large is refused, even if no formula names it" with scenarios {
   with_tool(() => {
-    write_file("metrics", "m = {each("canary.bytes / baseline.bytes", "1")} within 0 to 2")
+    write_metrics(["m = {each("canary.bytes / baseline.bytes", "1")} within 0 to 2"])
     write_export("eu", "requests,20000,400000 bytes,1e308,5000000")
     write_export("us", "requests,30000,550000 bytes,1e308,7000000")
     expect run_command("metrics eu us")
@@ -706,7 +692,7 @@ test "a sum that's too large is refused, even if no formula names it" with scena
 test "each export with an unknown or broken counter is named" with scenarios {
   with_regions(() => {
     write_export("asia.csv", "requests,900,900 errors,1,1 errors_squares,1,1")
-    expect run_command("metrics asia.csv - eu.csv", input: "{header}requests,90000,900\n")
+    expect run_command("metrics asia.csv - eu.csv", input: csv_of("requests,90000,900"))
       == refused([
         "standard input: errors_per_1000: unknown counter canary.errors",
         "eu.csv: canary.errors_squares is missing, though another export has it",
@@ -716,7 +702,7 @@ test "each export with an unknown or broken counter is named" with scenarios {
 
 test "a region can't add to an amount without adding to its base" with scenarios {
   with_tool(() => {
-    write_file("metrics", "amount ms per calls\nmean_ms = canary.ms / canary.calls within 0 to 110")
+    write_metrics(["amount ms per calls", "mean_ms = canary.ms / canary.calls within 0 to 110"])
     write_export(
       "eu.csv",
       "requests,20000,400000 calls,20000,400000 ms,2000000,40000000 ms_squares,400000000,8000000000",
@@ -732,7 +718,7 @@ test "a region can't add to an amount without adding to its base" with scenarios
 
 test "nor to any named total without requests" with scenarios {
   with_tool(() => {
-    write_file("metrics", "success = canary.ok / canary.requests within 0.97 to 1.1")
+    write_metrics(["success = canary.ok / canary.requests within 0.97 to 1.1"])
     write_export("eu.csv", "requests,20000,400000 ok,18000,399000")
     write_export("us.csv", "requests,0,400000 ok,2000,399000")
     expect run_command("metrics eu.csv us.csv")
@@ -870,7 +856,7 @@ test "fractions of requests add up to exactly 100, and the last confidence appli
 
     """
   with_tool(() => {
-    write_file("metrics", "mean_ms = canary.ms / canary.requests within 0 to 170")
+    write_metrics(["mean_ms = canary.ms / canary.requests within 0 to 170"])
     write_export("eu", "requests,25.4,5000 ms,3100,600000")
     write_export("us", "requests,38.8,5000 ms,3900,600000")
     write_export("asia", "requests,35.8,5000 ms,5200,600000")
@@ -881,7 +867,7 @@ test "fractions of requests add up to exactly 100, and the last confidence appli
 
 test "an export that lacks the squares that another has is named" with scenarios {
   with_tool(() => {
-    write_file("metrics", "mean_ms = canary.ms / canary.requests within 0 to 130")
+    write_metrics(["mean_ms = canary.ms / canary.requests within 0 to 130"])
     write_export("eu", "requests,20000,400000 ms,2480000,48000000 ms_squares,900000000,17000000000")
     write_export("us", "requests,30000,550000 ms,3670000,66000000")
     expect run_command("metrics eu us")

@@ -111,11 +111,11 @@ test "a total from an export with no requests is still checked, if the window ha
 }
 
 test "a run is refused exactly when a region has a named total that nothing there produced" {
-  (window, header) = each(("canary", "canary,baseline"), ("baseline", "baseline,canary"))
+  (window, windows) = each(("canary", "canary,baseline"), ("baseline", "baseline,canary"))
   (requests, calls, x) = (each(0, 500), each(0, 200), each(0.0, 1e-300, 7.0))
   (other_requests, other_calls) = each((0, 0), (500, 0), (500, 200))
   exports = [(requests, calls, x), (other_requests, other_calls, 0.0)].map(((r, c, total)) => {
-    counters.parse("counter,{header}\nrequests,{r},9\ncalls,{c},0\nx,{total},5\nunnamed,3,3\n")
+    export_of("requests,{r},9 calls,{c},0 x,{total},5 unnamed,3,3", windows)
   })
 
   is_amount = each(false, true)
