@@ -1,11 +1,11 @@
-test "it gets to the top of a slope, however steep or gentle" {
+test "a climb gets to the top of a slope, however steep or gentle" {
   scale = each(1e-300, 1.0, 1e300)
   gradient: List<F64> = [3.0 * scale, 0.0, -4.0 * scale]
   summit = climb(normalized([-1.0, 2.0, 2.0]), 1e-15, place => dot(gradient, place), _ => gradient)
   expect (summit.height / scale - 5.0).abs() < 1e-12
 }
 
-test "it takes few steps to cross a plateau, or to follow a ridge" {
+test "a climb takes few steps to cross a plateau, or to follow a ridge" {
   weights: List<F64> = [1.0, each(0.9999, -1000.0), 0.5, 0.0]
   var steps = 0
   summit = climb(
@@ -21,7 +21,7 @@ test "it takes few steps to cross a plateau, or to follow a ridge" {
   expect (summit.height - 1.0).abs() < 1e-10 and steps < 100
 }
 
-test "on flat ground, it stays where it started" {
+test "on flat ground, a climb stays where it started" {
   expect climb([0.6, 0.8], 1e-15, _ => 0.0, _ => [0.0, 0.0]).place == [0.6, 0.8]
 }
 

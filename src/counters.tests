@@ -52,7 +52,7 @@ test "a column that's named twice is refused" {
     == "in:1: two columns have the same name"
 }
 
-test "the canary needs its requests too, and a lone CR doesn't end a row" {
+test "the canary needs its requests, and a lone CR doesn't end a row" {
   expect refusal("counter,canary,baseline\nrequests,,5\n")
     == "in: the canary has no total for requests"
   expect refusal("{start}errors,1,2\rretries,3,4\n") == "in:3: a CR isn't followed by an LF"

@@ -37,7 +37,7 @@ test "a value that's too large for a float is a failure" {
   expect candidates(postfix("x y *"), [huge, huge]) fails Overflow {}
 }
 
-test "so is a gradient that's too large, even where the value isn't" {
+test "a gradient that's too large for a float is a failure, even where the value isn't" {
   tiny = Uncertain { observed: 1e-200, down: 1e-201, up: 1e-201 }
   expect candidates(postfix("1 x /"), [tiny]) fails Overflow {}
 }

@@ -67,7 +67,7 @@ test "a comment can't hide the next metric behind a lone CR" {
     == "in:2: a CR isn't followed by an LF"
 }
 
-test "nor behind a line separator that was pasted in" {
+test "a comment can't hide the next metric behind a line separator that was pasted in" {
   expect refusal("a = 1 within 0 to 1 # ok\u{2028}b = 2 within 0 to 1")
     == "in:1: U+2028 looks like a line break, but only LF or CR LF ends a line"
 }

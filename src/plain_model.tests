@@ -208,7 +208,11 @@ test "the bounds are those of the plain model" (canary: Totals, baseline: Totals
 }
 
 // Many of the windows that are drawn above get no interval.
-test "so are those of windows that are sound" (canary: Totals, baseline: Totals, level: Level) {
+test "the bounds of sound windows are those of the plain model" (
+  canary: Totals,
+  baseline: Totals,
+  level: Level,
+) {
   expect_same_as_model(canary.made_sound(), baseline.made_sound(), level)
 }
 
@@ -346,7 +350,10 @@ test "a declared counter has the outcome of the plain model" (window: Calls, lev
 }
 
 // Most of the windows that are drawn above are refused or have no data.
-test "so does one that has enough items" (drawn: Calls, level: Level) {
+test "a declared counter with enough items has the plain model's outcome" (
+  drawn: Calls,
+  level: Level,
+) {
   calls = max(drawn.calls, 100)
   requests = max(drawn.requests, if drawn.is_share { Int(calls) } else { 100 })
   window = Calls { ..drawn, requests, calls, tail: drawn.tail.map(tail => max(tail, 1)) }

@@ -57,7 +57,7 @@ test "a named counter that one export lacks isn't counted as zero" {
   expect_fault("", "requests,100,100 x,5,5", lacking, :unknown(unknown))
 }
 
-test "a declared one has to be in every export too, but no other does" {
+test "a declared counter has to be in every export, but an unused, undeclared one doesn't" {
   (sound, lacking) = ("requests,100,100 x,5,5 hits,1,1", "requests,100,100 x,5,5")
   unknown = UnknownCounters { named: Set(), declared: ["hits"] }
   expect_fault("share hits of requests", sound, lacking, :unknown(unknown))
@@ -68,7 +68,7 @@ test "another region can't hide a share that's larger than its base" {
   expect_fault("share x of requests", "requests,900,9 x,800,9", "requests,10,9 x,11,9", oversized())
 }
 
-test "nor broken squares" {
+test "another region can't hide broken squares" {
   sound = "requests,100,100 x,500,500 x_squares,90000,90000"
   totals = "requests,100,100 x,500,500"
   expect_fault("", sound, "{totals} x_squares,2474,2500", flawed(:too_small("requests")))

@@ -106,7 +106,7 @@ test "a limit part of the way out is the limit at that part of z" (total: u16, m
   }
 }
 
-test "its slope is how fast it moves" (total: u8, more_items: u8) {
+test "a limit's slope is how fast it moves with the distance" (total: u8, more_items: u8) {
   distance = each(-0.9, -0.2, 0.1, 0.8)
   for number in of_each_kind(F64(total), F64(more_items) + 0.5, 2.0) {
     rise = number.limit_at(distance + 1e-6) - number.limit_at(distance - 1e-6)
@@ -114,7 +114,7 @@ test "its slope is how fast it moves" (total: u8, more_items: u8) {
   }
 }
 
-test "it gets exactly to the whole limits and never past them, at any size" (seed: Int) {
+test "a limit gets exactly to each end and never past it, at any size" (seed: Int) {
   var rng = random.new(seed)
   for _ in 0..20 {
     for number in of_each_kind(draw_total(edit rng).sqrt(), draw_total(edit rng).cbrt(), 2.0) {

@@ -30,7 +30,7 @@ test "decimals add up as they're written" {
   expect sum_of([-0.0, -0.0]) == 0.0
 }
 
-test "so do any thousandths" (first: u32, others: List<u32>) {
+test "any thousandths add up as they're written" (first: u32, others: List<u32>) {
   all = [first] + others
   expect sum_of(all.map(n => F64(n) / 1000.0)) == F64(all.sum(n => Int(n))) / 1000.0
 }
@@ -59,7 +59,7 @@ test "the order doesn't decide whether a sum is too large" {
   expect sum_of([largest, small, small]) is none and sum_of([small, small, largest]) is none
 }
 
-test "nor what it is" (first: Total, others: List<Total>, seed: Int) {
+test "the order doesn't change a sum" (first: Total, others: List<Total>, seed: Int) {
   totals = [first] + others
   var shuffled = copy totals, rng = random.new(seed)
   rng.shuffle(edit shuffled)

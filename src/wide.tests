@@ -19,7 +19,7 @@ test "arithmetic agrees with floats, at any scale" (a: i16, b: i16, left: i8, ri
   }
 }
 
-test "it keeps as many bits as it's asked for" {
+test "a wide float keeps as many bits as it's asked for" {
   (bits, kept) = each((64, 0.0), (256, 0.1))
   large = Wide.from_float(1e30, bits)
   sum = large.plus(Wide.from_fraction(exact("0.1"), bits)).plus(large.negated())
