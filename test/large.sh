@@ -1,6 +1,7 @@
 #!/bin/sh
 # Runs the built program on a large export, with many metrics and with one very wide formula.
 set -eu
+. "$(dirname "$0")/helpers.sh"
 
 awk 'BEGIN {
   print "counter,canary,baseline"
@@ -28,9 +29,7 @@ awk 'BEGIN { for (i = 0; i < 100000; i++) print "errors_" i "_squares,0," }' >> 
 awk 'BEGIN {
   for (i = 0; i < 50000; i++) print "m" i " = canary.errors_" i " / baseline.errors_" i " within 0 to 1"
 }' > many
-code=0
-"$PROGRAM" many counters > out 2> err || code=$?
-test "$code" = 2
+expect_exit 2 "$PROGRAM" many counters
 test ! -s out
 test "$(grep -c '_squares is' err)" = 100000
 
@@ -44,15 +43,11 @@ awk 'BEGIN { for (i = 99999; i > 0; i--) print "share stage_" i " of stage_" i -
 
 # In the baseline, each one is larger than its base, and each is named.
 { cat chain; echo 'last = baseline.stage_99999 within 0 to 1'; } > deep
-code=0
-"$PROGRAM" deep counters > out 2> err || code=$?
-test "$code" = 2
+expect_exit 2 "$PROGRAM" deep counters
 test "$(grep -c 'is larger than its base' err)" = 99999
 
 echo 'share stage_0 of stage_99999' >> deep
-code=0
-"$PROGRAM" deep counters > out 2> err || code=$?
-test "$code" = 2
+expect_exit 2 "$PROGRAM" deep counters
 grep -qF 'deep:1: the bases of stage_99999 form a loop' err
 
 # The 100 bases below it cancel, and leave the Wilson interval of 99,899 in 99,900.
