@@ -34,7 +34,7 @@ pub fn Model.of(formula: [Step<Factor>], declared: Declarations, export: Export,
     match step {
       :constant(constant) => model.expression.steps.push(:constant(constant))
       :apply(operator) => model.expression.steps.push(:apply(operator))
-      :variable(:count(counter)) => model.add_counter(counter, export, z)
+      :variable(:count(counter)) => model.add_counter(counter, export)
       :variable(:figure(counter)) => model.add_figure(counter, declared, export, z)
     }
   }
@@ -53,70 +53,70 @@ fn Model.with_variables_of(
   claim result.describes(declared, export, z) and result.expression.steps.is_empty()
 
   named = formula.filter_map(step => if step is :variable(factor) { factor } else { none })
+  by_name = named.sorted_by(factor => factor.counter().full_name())
   var model = Model {}
-  for factor in named.sorted_by(factor => factor.counter().full_name()) {
+  for source in by_name.flat_map(factor => sources_of(factor)) {
     invariant model.describes(declared, export, z)
 
-    match factor {
-      :count(counter) => model.add_counter(counter, export, z)
-      :figure(counter) => model.add_figure(counter, declared, export, z)
-    }
+    // A source that appears twice is one variable, so that its errors can cancel or reinforce.
+    if model.indexes.has(source) { continue }
+    model.indexes[source] = model.variables.size
+    model.variables.push(limits_of(source, declared, export, z))
   }
 
-  model.expression.steps.clear()
   model
 }
 
-// A counter becomes its total at the observed traffic, times its window's traffic factor.
-fn Model.add_counter(edit self, counter: Counter, export: Export, z: F64) {
-  claim every declared: Declarations {
-    if (old self).describes(declared, export, z) { @describes(declared, export, z) }
+fn sources_of(factor: Factor) -> List<Source> {
+  match factor {
+    :count(counter) if counter.name == requests_name => [:traffic(counter.window)]
+    :count(counter) => [:at_same_traffic(counter), :traffic(counter.window)]
+    :figure(counter) => [:at_same_base(counter)]
   }
+}
 
-  claim @expression.steps.size == (old @expression.steps).size + 3
+fn limits_of(source: Source, declared: Declarations, export: Export, z: F64) -> Uncertain {
+  claim has_limits_of(result, source, declared, export, z)
+
+  match source {
+    :traffic(window) => sampling.traffic(export.requests(window), z)
+    :at_same_traffic(counter) => {
+      requests = export.requests(counter.window)
+      sampling.at_same_traffic(export.total(counter), requests, z, export.squares(counter))
+    }
+    :at_same_base(counter) => anchored_total(counter, declared, export, z).distance
+  }
+}
+
+// A counter becomes its total at the observed traffic, times its window's traffic factor.
+fn Model.add_counter(edit self, counter: Counter, export: Export) {
+  claim @only_adds_steps_to(old self, 3)
     and @has_counter_at((old @expression.steps).size, counter, export)
 
-  claim every at: Int, step: Step<Factor>, declared: Declarations {
-    if (old self).has_step_at(at, step, declared, export, z) {
-      @has_step_at(at, step, declared, export, z)
-    }
-  }
-
-  requests = export.requests(counter.window)
   if counter.name == requests_name {
-    @add_constant(requests)
+    @add_constant(export.requests(counter.window))
   } else {
-    total = export.total(counter)
-    variable = sampling.at_same_traffic(total, requests, z, export.squares(counter))
-    @add_variable(:at_same_traffic(counter), variable)
+    @add_variable(:at_same_traffic(counter))
   }
 
-  @add_variable(:traffic(counter.window), sampling.traffic(requests, z))
+  @add_variable(:traffic(counter.window))
   @expression.steps.push(:apply(:multiply))
 }
 
 // A figure becomes its counter's total at the observed base, divided by that base.
 fn Model.add_figure(edit self, counter: Counter, declared: Declarations, export: Export, z: F64) {
-  claim if (old self).describes(declared, export, z) { @describes(declared, export, z) }
-
-  claim @expression.steps.size == (old @expression.steps).size + 5
+  claim @only_adds_steps_to(old self, 5)
     and @has_figure_at((old @expression.steps).size, counter, declared, export, z)
 
-  claim every at: Int, step: Step<Factor> {
-    if (old self).has_step_at(at, step, declared, export, z) {
-      @has_step_at(at, step, declared, export, z)
-    }
-  }
-
-  total = at_same_base(counter, declared, export, z)
+  total = anchored_total(counter, declared, export, z)
   @add_constant(total.anchor)
-  @add_variable(:at_same_base(counter), total.distance)
+  @add_variable(:at_same_base(counter))
   @expression.steps.push(:apply(total.operator))
   @add_constant(base_total(counter, declared, export))
   @expression.steps.push(:apply(:divide))
 }
 
-fn at_same_base(counter: Counter, declared: Declarations, export: Export, z: F64) -> Anchored {
+fn anchored_total(counter: Counter, declared: Declarations, export: Export, z: F64) -> Anchored {
   claim identical(some(result), declared_total(counter, declared, export, z))
 
   (total, base) = (export.total(counter), base_total(counter, declared, export))
@@ -135,14 +135,8 @@ fn Model.add_constant(edit self, number: F64) {
   @expression.steps.push(:constant(Constant { exact, nearest: number }))
 }
 
-// A source that appears twice is one variable, so that its errors can cancel or reinforce.
-fn Model.add_variable(edit self, source: Source, variable: Uncertain) {
-  if not @indexes.has(source) {
-    @indexes[source] = @variables.size
-    @variables.push(variable)
-  }
-
-  @expression.steps.push(:variable(@indexes.get(source) else panic("it was just added")))
+fn Model.add_variable(edit self, source: Source) {
+  @expression.steps.push(:variable(@indexes.get(source) else panic("every source has a variable")))
 }
 
 // The rest of this file defines the terms that the claims above use.
@@ -192,6 +186,14 @@ spec fn declared_total(
     }
     else => none
   }
+}
+
+// It's `before` with `count` more steps at the end, and nothing else has changed.
+spec fn Model.only_adds_steps_to(self, before: Model, count: Int) -> Bool {
+  identical(@variables, before.variables)
+    and identical(@indexes, before.indexes)
+    and @expression.steps.size == before.expression.steps.size + count
+    and every i, step in before.expression.steps { identical(@expression.steps[i], step) }
 }
 
 spec fn rewritten_size(formula: [Step<Factor>]) -> Int {
