@@ -1,9 +1,9 @@
 import math { tau }
-import ./fixtures { postfix }
+import ./fixtures { from_postfix }
 import ./overflow { Overflow }
 
 fn found_range(words: Str, x: Uncertain, y: Uncertain) -> (F64, F64) {
-  expression = postfix(words)
+  expression = from_postfix(words)
   values = candidates(expression, [x, y]).map(point => expression.value(point)).sorted_by(v => v)
   (values[0], values[values.size - 1])
 }
@@ -34,17 +34,17 @@ test "a gradient of zero doesn't give an interval of no width" {
 
 test "a value that's too large for a float is a failure" {
   huge = Uncertain { observed: 1e200, down: 1.0, up: 1.0 }
-  expect candidates(postfix("x y *"), [huge, huge]) fails Overflow {}
+  expect candidates(from_postfix("x y *"), [huge, huge]) fails Overflow {}
 }
 
 test "a gradient that's too large for a float is a failure, even where the value isn't" {
   tiny = Uncertain { observed: 1e-200, down: 1e-201, up: 1e-201 }
-  expect candidates(postfix("1 x /"), [tiny]) fails Overflow {}
+  expect candidates(from_postfix("1 x /"), [tiny]) fails Overflow {}
 }
 
 // Visits the whole region on a fine polar grid.
 fn range_on_grid(words: Str, x: Uncertain, y: Uncertain) -> (F64, F64) {
-  expression = postfix(words)
+  expression = from_postfix(words)
   var low = F64.infinity(), high = -F64.infinity()
   for ring in 0..=10 {
     for spoke in 0..360 {

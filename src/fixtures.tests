@@ -9,7 +9,7 @@ pub fn exact(text: Str) -> Fraction {
 }
 
 // Reads postfix words. The variables are x and y.
-pub fn postfix(words: Str) -> Expression {
+pub fn from_postfix(words: Str) -> Expression {
   steps = words.words().map(word => step_for(word))
   Expression { steps }
 }

@@ -1,4 +1,4 @@
-fn postfix(formula: Str) -> Text {
+fn to_postfix(formula: Str) -> Text {
   words = parse("m = {formula} within 0 to 1").metrics[0].formula.map(step => match step {
     :constant(constant) => "{constant.nearest}"
     :variable(counter) => counter.full_name()
@@ -8,7 +8,7 @@ fn postfix(formula: Str) -> Text {
   words.join(" ")
 }
 
-test postfix {
+test to_postfix {
   "1 + 2 * 3"                       => "1 2 3 multiply add"
   "(1 + 2) * 3"                     => "1 2 add 3 multiply"
   "1 - 2 - 3"                       => "1 2 subtract 3 subtract"
@@ -137,12 +137,12 @@ fn expect_read_as_meant(formula: Str, tree: Tree) {
   if looks_hyphenated(formula) {
     expect refusal("m = {formula} within 0 to 1").contains("hyphen")
   } else {
-    expect postfix(formula) == tree.in_postfix()
+    expect to_postfix(formula) == tree.in_postfix()
   }
 }
 
 test "any formula is read with ordinary precedence" (tree: Tree) {
-  expect postfix(tree.written()) == tree.in_postfix()
+  expect to_postfix(tree.written()) == tree.in_postfix()
   expect_read_as_meant(tree.written().replace(" ", ""), tree)
 }
 
@@ -174,12 +174,12 @@ test "every divisor of any formula is found" (tree: Tree) {
   expect expression.divisors(tree.formula()) == tree.divisors().map(divisor => divisor.formula())
 }
 
-fn in_units(points: Int) -> Text { (F64(points) / 10_000.0).to_fixed(4) }
+fn as_decimal(points: Int) -> Text { (F64(points) / 10_000.0).to_fixed(4) }
 
 test "each metric keeps its own name, formula and band" (rows: List<(Tree, i32, u16)>) {
   var text = "# Gate\n"
   for i, (tree, low, width) in rows {
-    band = "{in_units(low)} to {in_units(Int(low) + Int(width))}"
+    band = "{as_decimal(low)} to {as_decimal(Int(low) + Int(width))}"
     text.add("  m{i} = {tree.written()} within {band} # why\r\n\t# Next\n\n")
   }
 

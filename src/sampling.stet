@@ -88,8 +88,8 @@ pub fn at_same_traffic(total: Total, requests: Total, z: F64, squares: Total? = 
   Uncertain { observed: total, down: count.part_down * total, up: count.up * event_size }
 }
 
-// How a total could differ if its base were the same: `anchor`, plus or minus `distance`.
-pub data Anchored { anchor: F64, operator: Operator, distance: Uncertain }
+// How a total could differ if its base were the same: `anchor`, plus or minus `offset`.
+pub data Anchored { anchor: F64, operator: Operator, offset: Uncertain }
 
 // What varies is the smaller of the share and the rest of its base. So floats can't take it past 0
 // or its whole base, and it reaches further up than down, as the search expects of any count.
@@ -98,9 +98,9 @@ pub fn share(total: Total, base: Total, z: F64) -> Anchored {
 
   rest = base - total
   if total <= rest {
-    Anchored { anchor: 0.0, operator: :add, distance: count_among(total, base, z) }
+    Anchored { anchor: 0.0, operator: :add, offset: count_among(total, base, z) }
   } else {
-    Anchored { anchor: base, operator: :subtract, distance: count_among(rest, base, z) }
+    Anchored { anchor: base, operator: :subtract, offset: count_among(rest, base, z) }
   }
 }
 
@@ -128,6 +128,6 @@ pub fn amount(total: Total, base: Total, z: F64, spread: F64, squares: Total? = 
 
   // Scaled to the same size, n events have the limits that one event has at z / √n.
   factor = count_of_events(1.0, z * deviation / base.sqrt())
-  distance = Uncertain { observed: 0.0, down: factor.part_down * total, up: factor.up * total }
-  Anchored { anchor: total, operator: :add, distance }
+  offset = Uncertain { observed: 0.0, down: factor.part_down * total, up: factor.up * total }
+  Anchored { anchor: total, operator: :add, offset }
 }

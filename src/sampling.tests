@@ -81,8 +81,8 @@ test "no low limit is below 0, at any size" (seed: Int) {
     expect not is_below_zero(traffic(base, z))
     expect not is_below_zero(at_same_traffic(total, base, z))
     expect not is_below_zero(at_same_traffic(total, base, z, squares: other))
-    expect not is_below_zero(share(min(total, base), max(total, base), z).distance)
-    expect not is_below_zero(amount(total, base, z, spread: other).distance, anchor: total)
+    expect not is_below_zero(share(min(total, base), max(total, base), z).offset)
+    expect not is_below_zero(amount(total, base, z, spread: other).offset, anchor: total)
   }
 }
 
@@ -91,8 +91,8 @@ fn of_each_kind(total: F64, base: F64, z: F64) -> List<Uncertain> {
     traffic(base, z),
     at_same_traffic(total, base, z),
     at_same_traffic(total, base, z, squares: total * 40.0),
-    share(min(total, base), base, z).distance,
-    amount(total + 1.0, base, z, spread: 3.0).distance,
+    share(min(total, base), base, z).offset,
+    amount(total + 1.0, base, z, spread: 3.0).offset,
   ]
 }
 

@@ -84,7 +84,7 @@ fn limits_of(source: Source, declared: Declarations, export: Export, z: F64) -> 
       requests = export.requests(counter.window)
       sampling.at_same_traffic(export.total(counter), requests, z, export.squares(counter))
     }
-    :at_same_base(counter) => anchored_total(counter, declared, export, z).distance
+    :at_same_base(counter) => anchored_total(counter, declared, export, z).offset
   }
 }
 
@@ -165,7 +165,7 @@ spec fn has_limits_of(
       and export.totals.get(counter) is some(total)
       and identical(variable, sampling.at_same_traffic(total, requests, z, export.squares(counter)))
     :at_same_base(counter) => declared_total(counter, declared, export, z) is some(total)
-      and identical(variable, total.distance)
+      and identical(variable, total.offset)
   }
 }
 

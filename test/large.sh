@@ -1,5 +1,5 @@
 #!/bin/sh
-# Runs the built program on a large export, with many metrics and with one very wide formula.
+# Runs the built program on a large export, with many metrics and with one very long formula.
 set -eu
 . "$(dirname "$0")/helpers.sh"
 
@@ -17,11 +17,11 @@ grep -qx 'PASS: 2,000 of 2,000 metrics passed' out
 
 # 400 counts of 10 have the limits of one count of 4,000.
 awk 'BEGIN {
-  printf "wide = (0"
+  printf "long = (0"
   for (i = 0; i < 400; i++) printf " + canary.errors_%d", i
   print ") * 1000000 / canary.requests within 0 to 5000"
-}' > wide
-"$PROGRAM" wide counters > out
+}' > long
+"$PROGRAM" long counters > out
 grep -qF '3877.9468 to 4125.8947' out
 
 # Every one of these sums of squares is broken, and each is named.
