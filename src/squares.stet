@@ -2,7 +2,7 @@
 // narrow, since squares only ever widen an interval.
 import ./counters { Counter, Export, Total, requests_name }
 import ./declarations { Declaration, Declarations }
-import ./fraction { Fraction }
+import ./written { as_fraction }
 
 // `missing` is for an amount without `spread`, whose squares both windows lack. `partial` is for
 // squares that another export has, and whose sum would leave out this export's part of the total.
@@ -82,12 +82,10 @@ pub fn is_too_small(sum: Total, total: Total, items: Total) -> Bool {
   if sum == 0.0 { return total > 0.0 }
 
   // The limit is rounded just once, as the sum was when it was read, so that the two can be equal.
-  limit = as_written(0.99).times(as_written(total)).times(as_written(total)).over(as_written(items))
+  limit = as_fraction(0.99)
+      .times(as_fraction(total))
+      .times(as_fraction(total))
+      .over(as_fraction(items))
     else panic("there are items")
   sum < (limit.to_float() else F64.infinity())
-}
-
-// Returns the decimal that the float prints as, so that 0.1 is exactly a tenth.
-fn as_written(number: Total) -> Fraction {
-  Fraction.read(number.without_exponent()) else panic("a total is finite")
 }

@@ -3,10 +3,7 @@
 // exactly, as the decimal that it prints as, and the sum is rounded once.
 import big { Integer }
 import ./counters { Counter, Export, Total }
-
-// No float prints with more decimal places than this. A unit is a 1 in the last of them.
-const places = 324
-const units_in_one: Integer = Integer.from_int(10).pow(places)
+import ./written { in_units, units_in_one }
 
 // The sums of these counters are beyond a float.
 pub data TooLarge { all: List<Counter> }
@@ -99,13 +96,6 @@ fn exact_sums(exports: [Export]) -> Map<Counter, Integer> {
   }
 
   sums
-}
-
-fn in_units(total: Total) -> Integer? {
-  written = total.without_exponent()
-  (whole, after_point) = written.cut('.')
-  decimals = after_point else ""
-  Integer.parse_decimal("{whole}{decimals}{"0".repeat(places - decimals.size)}")
 }
 
 // Returns none if it's too large for a total.
