@@ -82,7 +82,6 @@ Messages and the report:
   are several exports.
 - If both windows give the same kind of reason for no data, the canary is the one that's named.
 - The confidence is 95% by default, two-sided, for each metric by itself.
-- A metric whose numbers overflow a 64-bit float has no data.
 - A divisor "could be zero" if its interval gets within a millionth of its own width of zero.
 - The estimate is rounded to the nearest basis point, and plays no part in the verdict.
 - The same input always gives the same interval, though a later version may widen it by searching

@@ -7,6 +7,7 @@ pub const example_metrics: [u8] = embed "../example/metrics.txt"
 pub const example_counters: [u8] = embed "../example/counters.csv"
 const example_eu: [u8] = embed "../example/eu.csv"
 const example_us: [u8] = embed "../example/us.csv"
+const readme: [u8] = embed "../README.md"
 
 pub const mean_ms = "mean_ms = canary.ms / canary.requests within 0 to 110"
 pub const latency_ratio = "latency_ratio = (canary.ms / canary.requests) / (baseline.ms / baseline.requests) within 0 to 1.5"
@@ -53,6 +54,18 @@ test "the example passes" with scenarios {
     write_file("eu", example_eu)
     write_file("us", example_us)
     expect run_command("metrics eu us") == CommandResult { stdout: expected }
+  })
+}
+
+fn as_code_block(text: Str) -> Text {
+  text.lines().map(line => if line.is_empty() { "\n" } else { "    {line}\n" }).join("")
+}
+
+test "README.md shows the example's inputs, and the report that they get" with scenarios {
+  with_tool(() => {
+    expect readme.contains(as_code_block(example_metrics.utf8_lossy()))
+    expect readme.contains(as_code_block(example_counters.utf8_lossy()))
+    expect readme.contains(as_code_block(run_command("metrics counters").stdout))
   })
 }
 
