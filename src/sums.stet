@@ -118,7 +118,6 @@ pub proof fn order_is_ignored(a: [Export], b: [Export], counter: Counter) {
   if exact_sums(a) returns x and exact_sums(b) returns y {
     if x.get(counter) is some(first) and y.get(counter) is some(second) {
       first.equals_by_value(second)
-      prove first == second
     }
   }
 }

@@ -84,12 +84,6 @@ pub proof fn rounding_never_decides(bounds: Span, low: Fraction, high: Fraction,
   // One that's inside its band is never held back, however near the edge it is.
   claim if low.is_at_most(high) and takes_in(band, low, high) { band.contains(bounds) }
 
-  points_keep_order(bounds.low.count.value(), band.low.count.value(), low)
-
   // The low bound is below the interval's high end too, so it can't be above the band.
   prove if low.is_at_most(high) { is_at_most(bounds.low.count.value(), high) }
-}
-
-proof fn points_keep_order(fewer: Int, more: Int, number: Fraction) {
-  claim if fewer <= more and is_at_most(more, number) { is_at_most(fewer, number) }
 }
